@@ -1,0 +1,24 @@
+// How your functions read a record's fields.
+
+part of factories
+
+// What a field holds once its rule has been run.
+pub type Content<V: Copy + Owned> = | value(V)
+
+// The final fields of one record.
+pub type Fields<F: Key + Copy + Owned, V: Copy + Owned> { contents: read Map<F, Content<V>> }
+
+// One of your functions asked for something that its Fields don't hold.
+pub type ReadError<F: Key + Copy + Owned> = | missing(F)
+
+// Returns what a field holds, or none if there's no such field.
+pub fn Fields.get(self, field: F) -> read Content<V>? { @contents.get(field) }
+
+pub fn Fields.value(self, field: F) -> V fails ReadError<F> {
+  :value(value) = @content(field)
+  value
+}
+
+fn Fields.content(self, field: F) -> read Content<V> fails ReadError<F> {
+  @get(field) else fail :missing(field)
+}

@@ -1,0 +1,9 @@
+// Why a catalog or a build is refused.
+
+part of factories
+
+pub type Refusal<F: Key + Copy + Owned> =
+  | duplicate_factory(Text)
+  | unknown_factory(Text)
+  // A factory, and an overridden field that it doesn't have.
+  | unknown_field(Text, F)

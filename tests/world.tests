@@ -1,0 +1,26 @@
+// The types that the tests bring to the package. A record just lists what it was assembled from.
+import factories { Catalog, Content, Factory, Fields, Request, Session }
+
+pub type Field = id | name | price | tax | total | owner | parts
+pub data Row { factory: Text, contents: Map<Field, Content<Int>> }
+pub type World = Session<Field, Int, Row>
+
+pub fn world_of(factories: List<Factory<Field, Int>>) -> World { World.new(Catalog { factories }) }
+
+pub fn assemble(factory: Str, fields: Fields<Field, Int>) -> Row {
+  var contents = Map<Field, Content<Int>>()
+  for field in Field.all {
+    if fields.get(field) is some(content) { contents[field] = content }
+  }
+
+  Row { factory, contents }
+}
+
+pub fn make(edit world: World, request: Request<Field, Int>) -> Row {
+  world.build(request, assemble).record
+}
+
+pub fn Row.value(self, field: Field) -> Int? {
+  :value(value) = try @contents.get(field) else return none
+  value
+}
