@@ -9,22 +9,33 @@ pub data Catalog<F: Key + Copy + Owned, V: Copy + Owned> { factories: List<Facto
 pub data Factory<F: Key + Copy + Owned, V: Copy + Owned> {
   name: Text,
   defaults: List<(F, Rule<F, V>)> = [],
+  traits: List<Trait<F, V>> = [],
 }
+
+// A named bundle of rules that a request can ask for. It may add fields that have no default.
+pub data Trait<F: Key + Copy + Owned, V: Copy + Owned> { name: Text, rules: List<(F, Rule<F, V>)> }
 
 // Where a field's content comes from.
 pub type Rule<F: Key + Copy + Owned, V: Copy + Owned> = | value(V)
 
-// Asks for one record. Its overrides beat the factory's defaults.
+// Asks for one record. Its traits beat the factory's defaults, a later trait beats an earlier one,
+// and its overrides beat them all.
 pub data Request<F: Key + Copy + Owned, V: Copy + Owned> {
   factory: Text,
+  traits: List<Text> = [],
   overrides: List<(F, Rule<F, V>)> = [],
 }
 
-// Two factories with one name are refused, since one of them could never be asked for.
+// A name that's used twice is refused, since one of its owners could never be asked for.
 fn Catalog.factories_by_name(self) -> Map<Text, Factory<F, V>> fails Refusal<F> {
   var by_name = Map<Text, Factory<F, V>>()
   for factory in @factories {
     if by_name.has(factory.name) { fail :duplicate_factory(factory.name) }
+    var traits = Set<Text>()
+    for declared in factory.traits {
+      if not traits.add(declared.name) { fail :duplicate_trait(factory.name, declared.name) }
+    }
+
     by_name[factory.name] = factory
   }
 
@@ -35,11 +46,21 @@ fn Catalog.factories_by_name(self) -> Map<Text, Factory<F, V>> fails Refusal<F> 
 fn Factory.winning_rules(self, request: Request<F, V>) -> Map<F, Rule<F, V>> fails Refusal<F> {
   var winners = Map<F, Rule<F, V>>()
   for (field, rule) in @defaults { winners[field] = rule }
+  for name in request.traits {
+    chosen = @traits.first_where(it => it.name == name) else fail :unknown_trait(@name, name)
+    for (field, rule) in chosen.rules { winners[field] = rule }
+  }
+
   for (field, rule) in request.overrides {
     // The assembler wouldn't read such a field, so the override would be lost without a word.
-    if not winners.has(field) { fail :unknown_field(@name, field) }
+    if not @has_field(field) { fail :unknown_field(@name, field) }
     winners[field] = rule
   }
 
   winners
+}
+
+// Whether a default or any trait gives the field a rule.
+fn Factory.has_field(self, field: F) -> Bool {
+  @defaults.any(pair => pair.0 == field) or @traits.any(it => it.rules.any(pair => pair.0 == field))
 }
