@@ -16,7 +16,11 @@ pub data Factory<F: Key + Copy + Owned, V: Copy + Owned> {
 pub data Trait<F: Key + Copy + Owned, V: Copy + Owned> { name: Text, rules: List<(F, Rule<F, V>)> }
 
 // Where a field's content comes from.
-pub type Rule<F: Key + Copy + Owned, V: Copy + Owned> = | value(V)
+pub type Rule<F: Key + Copy + Owned, V: Copy + Owned> =
+  | value(V)
+  // The next number of the counter with this name, which your `derive` turns into a value. Counters
+  // start at 1, and all of a session's fields that name the same one draw from it.
+  | counter(Text)
 
 // Asks for one record. Its traits beat the factory's defaults, a later trait beats an earlier one,
 // and its overrides beat them all.

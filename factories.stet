@@ -5,12 +5,13 @@
 
 pub module
 
-part definitions, fields, refusals
+part definitions, fields, planning, refusals
 
 // The records that have been built so far, and the catalog that they're built from.
 pub type Session<F: Key + Copy + Owned, V: Copy + Owned, R: Copy + Owned> {
   factories: Map<Text, Factory<F, V>>,
   entries: List<Entry<F, V, R>> = [],
+  counters: Map<Text, Int> = Map(),
 }
 
 // A record, with the fields that it was assembled from.
@@ -33,22 +34,44 @@ pub fn Session.size(self) -> Size { @entries.size }
 // Every record that has been built, oldest first.
 pub fn Session.records(self) -> List<R> { @entries.map(entry => entry.record) }
 
-// Builds a record, and adds it to the session. `assemble` is given the name of a factory and the
-// final fields, and makes your record of them. If the build fails, the session is left as it was.
+// The last number that a counter gave, or 0 if it hasn't been used.
+pub fn Session.counter(self, name: Str) -> Int { @counters.get(name) else 0 }
+
+// Builds a record, and adds it to the session. If the build fails, the session is left as it was.
+//
+// `derive` computes the values that aren't in the factory. `assemble` is given the name of a
+// factory and the final fields, and makes your record of them. Either may fail in its own way.
 pub fn Session.build<F, V, R, E>(
   edit self,
   request: Request<F, V>,
+  derive: fn(Question) -> V fails E,
   assemble: fn(Str, Fields<F, V>) -> R fails E,
 ) -> Built<R> fails Refusal<F> | E {
-  factory = @factories.get(request.factory) else fail Refusal<F>.unknown_factory(request.factory)
-  var contents = Map<F, Content<V>>()
-  for field, rule in factory.winning_rules(request) {
-    match rule {
-      :value(value) => contents[field] = :value(value)
+  var plan = Plan<F, V> {}
+  draft = plan.draft(self, request)
+  entry = finish(draft, derive, assemble)
+
+  // Nothing can fail from here on.
+  for name, number in plan.counters { @counters[name] = number }
+  @entries.push(entry)
+  Built { record: entry.record }
+}
+
+// Computes the fields that a draft lacks, and assembles its record.
+fn finish<F: Key + Copy + Owned, V: Copy + Owned, R: Copy + Owned, E>(
+  draft: Draft<F, V>,
+  derive: fn(Question) -> V fails E,
+  assemble: fn(Str, Fields<F, V>) -> R fails E,
+) -> Entry<F, V, R> fails E {
+  var contents = draft.contents
+  for (field, step) in draft.steps {
+    value = match step {
+      :counter(name, number) => derive(:counter(name, number))
     }
+
+    contents[field] = :value(value)
   }
 
-  record = assemble(factory.name, Fields { contents })
-  @entries.push(Entry { contents, record })
-  Built { record }
+  record = assemble(draft.factory, Fields { contents })
+  Entry { contents, record }
 }

@@ -8,6 +8,11 @@ pub type Content<V: Copy + Owned> = | value(V)
 // The final fields of one record.
 pub type Fields<F: Key + Copy + Owned, V: Copy + Owned> { contents: read Map<F, Content<V>> }
 
+// What your `derive` is asked to make a value of.
+pub type Question =
+  // A counter's name, and its next number.
+  | counter(Str, Int)
+
 // One of your functions asked for something that its Fields don't hold.
 pub type ReadError<F: Key + Copy + Owned> = | missing(F)
 

@@ -1,5 +1,5 @@
-import factories { Factory, ReadError, Request }
-import ./world { Field, Row, World, make, world_of }
+import factories { Factory, Request }
+import ./world { Row, World, derive, make, world_of }
 
 fn shop() -> World {
   world_of([Factory { name: "item", defaults: [(:price, :value(100)), (:tax, :value(20))] }])
@@ -44,7 +44,7 @@ test "two factories can't have one name" {
 
 test "an assembler's failure reaches the caller, and adds no record" {
   var world = shop()
-  expect world.build(Request { factory: "item" }, (factory, fields) => {
+  expect world.build(Request { factory: "item" }, derive, (factory, fields) => {
     Row { factory, contents: Map.of_pairs([(:name, :value(fields.value(:name)))]) }
   }) fails :missing(:name)
 

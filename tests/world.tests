@@ -1,11 +1,17 @@
 // The types that the tests bring to the package. A record just lists what it was assembled from.
-import factories { Catalog, Content, Factory, Fields, Request, Session }
+import factories { Catalog, Content, Factory, Fields, Question, Request, Session }
 
 pub type Field = id | name | price | tax | total | owner | parts
 pub data Row { factory: Text, contents: Map<Field, Content<Int>> }
 pub type World = Session<Field, Int, Row>
 
 pub fn world_of(factories: List<Factory<Field, Int>>) -> World { World.new(Catalog { factories }) }
+
+pub fn derive(question: Question) -> Int {
+  match question {
+    :counter(_, number) => number
+  }
+}
 
 pub fn assemble(factory: Str, fields: Fields<Field, Int>) -> Row {
   var contents = Map<Field, Content<Int>>()
@@ -17,7 +23,7 @@ pub fn assemble(factory: Str, fields: Fields<Field, Int>) -> Row {
 }
 
 pub fn make(edit world: World, request: Request<Field, Int>) -> Row {
-  world.build(request, assemble).record
+  world.build(request, derive, assemble).record
 }
 
 pub fn Row.value(self, field: Field) -> Int? {
