@@ -21,6 +21,8 @@ pub type Rule<F: Key + Copy + Owned, V: Copy + Owned> =
   // The next number of the counter with this name, which your `derive` turns into a value. Counters
   // start at 1, and all of a session's fields that name the same one draw from it.
   | counter(Text)
+  // The name of a formula that your `derive` knows, and the fields that it depends on.
+  | derived(Text, List<F>)
 
 // Asks for one record. Its traits beat the factory's defaults, a later trait beats an earlier one,
 // and its overrides beat them all.

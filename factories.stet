@@ -5,6 +5,8 @@
 
 pub module
 
+import graph
+
 part definitions, fields, planning, refusals
 
 // The records that have been built so far, and the catalog that they're built from.
@@ -44,7 +46,7 @@ pub fn Session.counter(self, name: Str) -> Int { @counters.get(name) else 0 }
 pub fn Session.build<F, V, R, E>(
   edit self,
   request: Request<F, V>,
-  derive: fn(Question) -> V fails E,
+  derive: fn(Question<F, V>) -> V fails E,
   assemble: fn(Str, Fields<F, V>) -> R fails E,
 ) -> Built<R> fails Refusal<F> | E {
   var plan = Plan<F, V> {}
@@ -60,13 +62,18 @@ pub fn Session.build<F, V, R, E>(
 // Computes the fields that a draft lacks, and assembles its record.
 fn finish<F: Key + Copy + Owned, V: Copy + Owned, R: Copy + Owned, E>(
   draft: Draft<F, V>,
-  derive: fn(Question) -> V fails E,
+  derive: fn(Question<F, V>) -> V fails E,
   assemble: fn(Str, Fields<F, V>) -> R fails E,
 ) -> Entry<F, V, R> fails E {
   var contents = draft.contents
   for (field, step) in draft.steps {
     value = match step {
       :counter(name, number) => derive(:counter(name, number))
+      :derived(formula, dependencies) => {
+        // A formula sees only what it declared, or its answer could depend on the order of fields.
+        inputs = Map.of(dependencies, input => (input, contents[input]))
+        derive(:derived(formula, Fields { contents: inputs }))
+      }
     }
 
     contents[field] = :value(value)

@@ -5,13 +5,16 @@ part of factories
 // What a field holds once its rule has been run.
 pub type Content<V: Copy + Owned> = | value(V)
 
-// The final fields of one record.
+// The final fields of one record. For a formula, it has only those that were declared as its
+// dependencies.
 pub type Fields<F: Key + Copy + Owned, V: Copy + Owned> { contents: read Map<F, Content<V>> }
 
 // What your `derive` is asked to make a value of.
-pub type Question =
+pub type Question<F: Key + Copy + Owned, V: Copy + Owned> =
   // A counter's name, and its next number.
   | counter(Str, Int)
+  // A formula's name, and the fields that its rule depends on.
+  | derived(Str, Fields<F, V>)
 
 // One of your functions asked for something that its Fields don't hold.
 pub type ReadError<F: Key + Copy + Owned> = | missing(F)

@@ -11,3 +11,7 @@ pub type Refusal<F: Key + Copy + Owned> =
   | unknown_trait(Text, Text)
   // A factory, and an overridden field that it doesn't have.
   | unknown_field(Text, F)
+  // A factory, a derived field, and a dependency of it that has no rule in this build.
+  | missing_dependency(Text, F, F)
+  // A factory, and fields that each depend on the next. The last depends on the first.
+  | derivation_cycle(Text, List<F>)

@@ -7,9 +7,13 @@ pub type World = Session<Field, Int, Row>
 
 pub fn world_of(factories: List<Factory<Field, Int>>) -> World { World.new(Catalog { factories }) }
 
-pub fn derive(question: Question) -> Int {
+// "sum" adds up the values that it can see, and any other formula doubles the price.
+pub fn derive(question: Question<Field, Int>) -> Int {
   match question {
     :counter(_, number) => number
+    :derived("sum", inputs) =>
+      Field.all.sum(field => if inputs.get(field) is some(:value(n)) { n } else { 0 })
+    :derived(_, inputs) => 2 * inputs.value(:price)
   }
 }
 

@@ -1,0 +1,86 @@
+import factories { Factory, Request, Rule, Trait }
+import ./world { Field, World, assemble, make, world_of }
+
+fn item_rules() -> List<(Field, Rule<Field, Int>)> {
+  [
+    (:total, :derived("sum", [:price, :tax, :id])),
+    (:tax, :derived("double", [:price])),
+    (:price, :value(100)),
+    (:id, :counter("items")),
+  ]
+}
+
+fn shop() -> World {
+  world_of([
+    Factory {
+      name: "item",
+      defaults: item_rules(),
+      traits: [
+        Trait { name: "cheap", rules: [(:price, :value(10))] },
+        Trait { name: "circular", rules: [(:price, :derived("sum", [:total]))] },
+        Trait { name: "named", rules: [(:name, :value(7))] },
+      ],
+    },
+  ])
+}
+
+test "the order of declaration doesn't matter" {
+  var rest = item_rules(), defaults = List<(Field, Rule<Field, Int>)>()
+  for at in [each(0..4), each(0..3), each(0..2), 0] { defaults.push(rest.remove(at)) }
+  var world = world_of([Factory { name: "item", defaults }])
+  item = make(edit world, Request { factory: "item" })
+  expect item.value(:tax) == 200 and item.value(:total) == 301
+}
+
+test "a derived field sees what traits and overrides set" {
+  var world = shop()
+  expect make(edit world, Request { factory: "item", traits: ["cheap"] }).value(:total) == 31
+  item =
+    make(edit world, Request { factory: "item", traits: ["cheap"], overrides: [(:tax, :value(0))] })
+  expect item.value(:tax) == 0 and item.value(:total) == 12
+}
+
+test "an overridden formula is never run" {
+  var world = shop()
+  item = world.build(
+    Request {
+      factory: "item",
+      overrides: [(:total, :value(1)), (:tax, :value(2)), (:id, :value(3))],
+    },
+    _ => panic("there's nothing to derive"),
+    assemble,
+  )
+
+  expect item.record.value(:total) == 1
+}
+
+test "a formula can't read a field that it didn't declare" {
+  var world = shop()
+  expect make(edit world, Request {
+    factory: "item",
+    overrides: [(:tax, :derived("double", [:id]))],
+  }) fails :missing(:price)
+}
+
+test "a dependency has to have a rule in this build" {
+  var world = shop()
+  request = Request<Field, Int> { factory: "item", overrides: [(:tax, :derived("sum", [:name]))] }
+  expect make(edit world, request) fails :missing_dependency("item", :tax, :name)
+  expect make(edit world, Request { ..request, traits: ["named"] }).value(:tax) == 7
+}
+
+test "a field can't depend on itself" {
+  var world = shop()
+  expect make(edit world, Request {
+    factory: "item",
+    overrides: [(:tax, :derived("sum", [:tax]))],
+  }) fails :derivation_cycle("item", [:tax])
+}
+
+test "a cycle is refused, unless an override breaks it" {
+  var world = shop()
+  request = Request<Field, Int> { factory: "item", traits: ["circular"] }
+  expect make(edit world, request) fails :derivation_cycle("item", [:total, :price])
+  expect world.size() == 0 and world.counter("items") == 0
+  expect make(edit world, Request { ..request, overrides: [(:total, :value(4))] }).value(:tax) == 8
+}
