@@ -23,6 +23,13 @@ pub type Rule<F: Key + Copy + Owned, V: Copy + Owned> =
   | counter(Text)
   // The name of a formula that your `derive` knows, and the fields that it depends on.
   | derived(Text, List<F>)
+  // An association with another record.
+  | one(Link)
+
+// Which record an association points to.
+pub type Link =
+  // One that this session has already built.
+  | existing(Ref)
 
 // Asks for one record. Its traits beat the factory's defaults, a later trait beats an earlier one,
 // and its overrides beat them all.

@@ -11,23 +11,51 @@ part definitions, fields, planning, refusals
 
 // The records that have been built so far, and the catalog that they're built from.
 pub type Session<F: Key + Copy + Owned, V: Copy + Owned, R: Copy + Owned> {
+  pub readonly name: Text,
   factories: Map<Text, Factory<F, V>>,
   entries: List<Entry<F, V, R>> = [],
   counters: Map<Text, Int> = Map(),
 }
 
+// Points to a record. `index` is its position in `Session.records`, so it can serve as an id. The
+// two names keep a session from mistaking another's reference for one of its own.
+pub type Ref { pub readonly session: Text, pub readonly factory: Text, pub readonly index: Size }
+
+Ref is Equal
+
 // A record, with the fields that it was assembled from.
 type Entry<F: Key + Copy + Owned, V: Copy + Owned, R: Copy + Owned> {
+  reference: Ref,
   contents: Map<F, Content<V>>,
   record: R,
 }
 
 // What one request made.
-pub data Built<R: Copy + Owned> { record: R }
+pub data Built<R: Copy + Owned> { record: R, reference: Ref }
 
-// Starts a session with no records.
-pub fn Session.new(catalog: Catalog<F, V>) -> Session<F, V, R> fails Refusal<F> {
-  Session { factories: catalog.factories_by_name() }
+// Starts a session with no records. Give sessions that are in use together different names.
+pub fn Session.new(name: Str, catalog: Catalog<F, V>) -> Session<F, V, R> fails Refusal<F> {
+  Session { name, factories: catalog.factories_by_name() }
+}
+
+// Copies the session under a new name. The references made so far work in both, and from here on
+// each refuses the other's.
+pub fn Session.fork(self, name: Str) -> Session<F, V, R> { Session { ..self, name } }
+
+// Whether a reference points to a record of this session.
+pub fn Session.has(self, reference: Ref) -> Bool {
+  reference.index < @entries.size and @entries[reference.index].reference == reference
+}
+
+// The record that a reference points to, or none if it isn't one of this session's.
+pub fn Session.get(self, reference: Ref) -> read R? {
+  if @has(reference) { @entries[reference.index].record } else { none }
+}
+
+// The fields that a record was assembled from, or none if it isn't one of this session's.
+pub fn Session.fields(self, reference: Ref) -> Fields<F, V, R>? {
+  if not @has(reference) { return none }
+  Fields { contents: @entries[reference.index].contents, earlier: @entries }
 }
 
 // How many records have been built.
@@ -46,24 +74,25 @@ pub fn Session.counter(self, name: Str) -> Int { @counters.get(name) else 0 }
 pub fn Session.build<F, V, R, E>(
   edit self,
   request: Request<F, V>,
-  derive: fn(Question<F, V>) -> V fails E,
-  assemble: fn(Str, Fields<F, V>) -> R fails E,
+  derive: fn(Question<F, V, R>) -> V fails E,
+  assemble: fn(Str, Fields<F, V, R>) -> R fails E,
 ) -> Built<R> fails Refusal<F> | E {
   var plan = Plan<F, V> {}
   draft = plan.draft(self, request)
-  entry = finish(draft, derive, assemble)
+  entry = finish(draft, @entries, derive, assemble)
 
   // Nothing can fail from here on.
   for name, number in plan.counters { @counters[name] = number }
   @entries.push(entry)
-  Built { record: entry.record }
+  Built { record: entry.record, reference: entry.reference }
 }
 
 // Computes the fields that a draft lacks, and assembles its record.
 fn finish<F: Key + Copy + Owned, V: Copy + Owned, R: Copy + Owned, E>(
   draft: Draft<F, V>,
-  derive: fn(Question<F, V>) -> V fails E,
-  assemble: fn(Str, Fields<F, V>) -> R fails E,
+  earlier: [Entry<F, V, R>],
+  derive: fn(Question<F, V, R>) -> V fails E,
+  assemble: fn(Str, Fields<F, V, R>) -> R fails E,
 ) -> Entry<F, V, R> fails E {
   var contents = draft.contents
   for (field, step) in draft.steps {
@@ -72,13 +101,13 @@ fn finish<F: Key + Copy + Owned, V: Copy + Owned, R: Copy + Owned, E>(
       :derived(formula, dependencies) => {
         // A formula sees only what it declared, or its answer could depend on the order of fields.
         inputs = Map.of(dependencies, input => (input, contents[input]))
-        derive(:derived(formula, Fields { contents: inputs }))
+        derive(:derived(formula, Fields { contents: inputs, earlier }))
       }
     }
 
     contents[field] = :value(value)
   }
 
-  record = assemble(draft.factory, Fields { contents })
-  Entry { contents, record }
+  record = assemble(draft.reference.factory, Fields { contents, earlier })
+  Entry { reference: draft.reference, contents, record }
 }

@@ -3,28 +3,52 @@
 part of factories
 
 // What a field holds once its rule has been run.
-pub type Content<V: Copy + Owned> = | value(V)
+pub type Content<V: Copy + Owned> = value(V) | one(Ref)
 
 // The final fields of one record. For a formula, it has only those that were declared as its
 // dependencies.
-pub type Fields<F: Key + Copy + Owned, V: Copy + Owned> { contents: read Map<F, Content<V>> }
+pub type Fields<F: Key + Copy + Owned, V: Copy + Owned, R: Copy + Owned> {
+  contents: read Map<F, Content<V>>,
+  // The records that its associations can point to.
+  earlier: [Entry<F, V, R>],
+}
 
 // What your `derive` is asked to make a value of.
-pub type Question<F: Key + Copy + Owned, V: Copy + Owned> =
+pub type Question<F: Key + Copy + Owned, V: Copy + Owned, R: Copy + Owned> =
   // A counter's name, and its next number.
   | counter(Str, Int)
   // A formula's name, and the fields that its rule depends on.
-  | derived(Str, Fields<F, V>)
+  | derived(Str, Fields<F, V, R>)
 
 // One of your functions asked for something that its Fields don't hold.
-pub type ReadError<F: Key + Copy + Owned> = | missing(F)
+pub type ReadError<F: Key + Copy + Owned> = missing(F) | not_a_value(F) | not_one_record(F)
 
 // Returns what a field holds, or none if there's no such field.
 pub fn Fields.get(self, field: F) -> read Content<V>? { @contents.get(field) }
 
 pub fn Fields.value(self, field: F) -> V fails ReadError<F> {
-  :value(value) = @content(field)
+  :value(value) = @content(field) else fail :not_a_value(field)
   value
+}
+
+// The reference that an association holds.
+pub fn Fields.reference(self, field: F) -> Ref fails ReadError<F> {
+  :one(reference) = @content(field) else fail :not_one_record(field)
+  reference
+}
+
+// The record that an association points to.
+pub fn Fields.record(self, field: F) -> R fails ReadError<F> { @entry(@reference(field)).record }
+
+// The fields of the record that an association points to, as in `linked(:customer).value(:name)`.
+pub fn Fields.linked(self, field: F) -> Fields<F, V, R> fails ReadError<F> {
+  Fields { contents: @entry(@reference(field)).contents, earlier: @earlier }
+}
+
+fn Fields.entry(self, reference: Ref) -> read Entry<F, V, R> {
+  from self
+
+  @earlier.get(reference.index) else panic("an association points to an earlier record")
 }
 
 fn Fields.content(self, field: F) -> read Content<V> fails ReadError<F> {

@@ -11,7 +11,7 @@ type Plan<F: Key + Copy + Owned, V: Copy + Owned> {
 
 // A record that has all it needs apart from the user's functions.
 type Draft<F: Key + Copy + Owned, V: Copy + Owned> {
-  factory: Text,
+  reference: Ref,
   contents: Map<F, Content<V>>,
   // The other fields, in the order to compute them.
   steps: List<(F, Step<F>)>,
@@ -32,10 +32,21 @@ fn Plan.draft<F, V, R: Copy + Owned>(
       :value(value) => contents[field] = :value(value)
       :counter(name) => steps.push((field, :counter(name, @draw(session, name))))
       :derived(formula, dependencies) => steps.push((field, :derived(formula, dependencies)))
+      :one(link) => contents[field] = :one(resolve(session, link))
     }
   }
 
-  Draft { factory: factory.name, contents, steps }
+  reference = Ref { session: session.name, factory: factory.name, index: session.size() }
+  Draft { reference, contents, steps }
+}
+
+fn resolve<F: Key + Copy + Owned, V: Copy + Owned, R: Copy + Owned>(
+  session: Session<F, V, R>,
+  link: Link,
+) -> Ref fails Refusal<F> {
+  :existing(reference) = link
+  if not session.has(reference) { fail :dangling_reference(reference) }
+  reference
 }
 
 fn Plan.draw<F, V, R: Copy + Owned>(edit self, session: Session<F, V, R>, counter: Str) -> Int {

@@ -15,3 +15,5 @@ pub type Refusal<F: Key + Copy + Owned> =
   | missing_dependency(Text, F, F)
   // A factory, and fields that each depend on the next. The last depends on the first.
   | derivation_cycle(Text, List<F>)
+  // A reference to a record that this session hasn't built.
+  | dangling_reference(Ref)

@@ -1,14 +1,16 @@
 // The types that the tests bring to the package. A record just lists what it was assembled from.
-import factories { Catalog, Content, Factory, Fields, Question, Request, Session }
+import factories { Catalog, Content, Factory, Fields, Question, Ref, Request, Session }
 
 pub type Field = id | name | price | tax | total | owner | parts
 pub data Row { factory: Text, contents: Map<Field, Content<Int>> }
 pub type World = Session<Field, Int, Row>
 
-pub fn world_of(factories: List<Factory<Field, Int>>) -> World { World.new(Catalog { factories }) }
+pub fn world_of(factories: List<Factory<Field, Int>>) -> World {
+  World.new("test", Catalog { factories })
+}
 
 // "sum" adds up the values that it can see, and any other formula doubles the price.
-pub fn derive(question: Question<Field, Int>) -> Int {
+pub fn derive(question: Question<Field, Int, Row>) -> Int {
   match question {
     :counter(_, number) => number
     :derived("sum", inputs) =>
@@ -17,7 +19,7 @@ pub fn derive(question: Question<Field, Int>) -> Int {
   }
 }
 
-pub fn assemble(factory: Str, fields: Fields<Field, Int>) -> Row {
+pub fn assemble(factory: Str, fields: Fields<Field, Int, Row>) -> Row {
   var contents = Map<Field, Content<Int>>()
   for field in Field.all {
     if fields.get(field) is some(content) { contents[field] = content }
@@ -30,7 +32,16 @@ pub fn make(edit world: World, request: Request<Field, Int>) -> Row {
   world.build(request, derive, assemble).record
 }
 
+pub fn make_ref(edit world: World, request: Request<Field, Int>) -> Ref {
+  world.build(request, derive, assemble).reference
+}
+
 pub fn Row.value(self, field: Field) -> Int? {
   :value(value) = try @contents.get(field) else return none
   value
+}
+
+pub fn Row.link(self, field: Field) -> Ref? {
+  :one(reference) = try @contents.get(field) else return none
+  reference
 }

@@ -1,0 +1,62 @@
+import factories { Factory, Ref, Request }
+import ./world { Field, World, assemble, make, make_ref, world_of }
+
+fn shop() -> World {
+  world_of([
+    Factory { name: "person", defaults: [(:name, :value(7))] },
+    Factory { name: "item", defaults: [(:id, :counter("items")), (:owner, :value(0))] },
+  ])
+}
+
+fn item_of(owner: Ref) -> Request<Field, Int> {
+  Request { factory: "item", overrides: [(:owner, :one(:existing(owner)))] }
+}
+
+test "a record can point to an earlier one" {
+  var world = shop()
+  ann = make_ref(edit world, Request { factory: "person" })
+  item = make_ref(edit world, item_of(ann))
+  expect world.get(item)?.link(:owner) == ann and world.size() == 2
+
+  fields = world.fields(item) else panic("it was just built")
+  expect fields.reference(:owner) == ann and world.get(ann) == fields.record(:owner)
+  expect fields.value(:owner) fails :not_a_value(:owner)
+  expect fields.record(:id) fails :not_one_record(:id)
+}
+
+test "a formula can read through an association" {
+  var world = shop()
+  ann = make_ref(edit world, Request { factory: "person" })
+  var request = item_of(ann)
+  request.overrides.push((:id, :derived("owner's name", [:owner])))
+  item = world.build(request, question => {
+    :derived(_, inputs) = question else panic("the counter is overridden")
+    inputs.linked(:owner).value(:name)
+  }, assemble)
+
+  expect item.record.value(:id) == 7
+}
+
+test "a reference to a record that isn't there is refused" {
+  var world = shop(), later = shop()
+  ann = make_ref(edit later, Request { factory: "person" })
+  expect make(edit world, item_of(ann)) fails :dangling_reference(_)
+  expect world.size() == 0 and world.counter("items") == 0
+
+  // Another kind of record now has that position.
+  _ = make(edit world, Request { factory: "item" })
+  expect make(edit world, item_of(ann)) fails :dangling_reference(_)
+  expect world.get(ann) is none and world.fields(ann) is none
+}
+
+test "a fork keeps the references made so far, and refuses later ones of the same shape" {
+  var world = shop()
+  ann = make_ref(edit world, Request { factory: "person" })
+  var other = world.fork("other")
+  bo = make_ref(edit world, Request { factory: "person" })
+  cy = make_ref(edit other, Request { factory: "person" })
+  expect bo.index == cy.index
+  expect make(edit other, item_of(ann)).link(:owner) == ann
+  expect make(edit other, item_of(bo)) fails :dangling_reference(_)
+  expect make(edit world, item_of(cy)) fails :dangling_reference(_)
+}
