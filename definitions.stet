@@ -24,10 +24,12 @@ pub type Rule<F: Key + Copy + Owned, V: Copy + Owned> =
   // The name of a formula that your `derive` knows, and the fields that it depends on.
   | derived(Text, List<F>)
   // An association with another record.
-  | one(Link)
+  | one(Link<F, V>)
 
 // Which record an association points to.
-pub type Link =
+pub type Link<F: Key + Copy + Owned, V: Copy + Owned> =
+  // A new one, each time that the rule is used.
+  | fresh(Request<F, V>)
   // One that this session has already built.
   | existing(Ref)
 
@@ -38,6 +40,10 @@ pub data Request<F: Key + Copy + Owned, V: Copy + Owned> {
   traits: List<Text> = [],
   overrides: List<(F, Rule<F, V>)> = [],
 }
+
+// The rule that a field ends up with, and where it was written.
+type Winner<F: Key + Copy + Owned, V: Copy + Owned> { rule: read Rule<F, V>, source: Source }
+type Source = defaults | from_trait(Str) | overrides
 
 // A name that's used twice is refused, since one of its owners could never be asked for.
 fn Catalog.factories_by_name(self) -> Map<Text, Factory<F, V>> fails Refusal<F> {
@@ -56,18 +62,20 @@ fn Catalog.factories_by_name(self) -> Map<Text, Factory<F, V>> fails Refusal<F> 
 }
 
 // Chooses one rule for each field. The rules that lose are never run, so they cost nothing.
-fn Factory.winning_rules(self, request: Request<F, V>) -> Map<F, Rule<F, V>> fails Refusal<F> {
-  var winners = Map<F, Rule<F, V>>()
-  for (field, rule) in @defaults { winners[field] = rule }
+fn Factory.winning_rules(self, request: Request<F, V>) -> Map<F, Winner<F, V>> fails Refusal<F> {
+  var winners = Map<F, Winner<F, V>>()
+  for (field, rule) in @defaults { winners[field] = Winner { rule, source: :defaults } }
   for name in request.traits {
     chosen = @traits.first_where(it => it.name == name) else fail :unknown_trait(@name, name)
-    for (field, rule) in chosen.rules { winners[field] = rule }
+    for (field, rule) in chosen.rules {
+      winners[field] = Winner { rule, source: :from_trait(name) }
+    }
   }
 
   for (field, rule) in request.overrides {
     // The assembler wouldn't read such a field, so the override would be lost without a word.
     if not @has_field(field) { fail :unknown_field(@name, field) }
-    winners[field] = rule
+    winners[field] = Winner { rule, source: :overrides }
   }
 
   winners

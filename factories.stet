@@ -31,7 +31,12 @@ type Entry<F: Key + Copy + Owned, V: Copy + Owned, R: Copy + Owned> {
 }
 
 // What one request made.
-pub data Built<R: Copy + Owned> { record: R, reference: Ref }
+pub data Built<R: Copy + Owned> {
+  record: R,
+  reference: Ref,
+  // The other records that had to be built for it, oldest first.
+  associated: List<R>,
+}
 
 // Starts a session with no records. Give sessions that are in use together different names.
 pub fn Session.new(name: Str, catalog: Catalog<F, V>) -> Session<F, V, R> fails Refusal<F> {
@@ -67,7 +72,8 @@ pub fn Session.records(self) -> List<R> { @entries.map(entry => entry.record) }
 // The last number that a counter gave, or 0 if it hasn't been used.
 pub fn Session.counter(self, name: Str) -> Int { @counters.get(name) else 0 }
 
-// Builds a record, and adds it to the session. If the build fails, the session is left as it was.
+// Builds a record and its associations, and adds them to the session. If the build fails, the
+// session is left as it was.
 //
 // `derive` computes the values that aren't in the factory. `assemble` is given the name of a
 // factory and the final fields, and makes your record of them. Either may fail in its own way.
@@ -78,13 +84,24 @@ pub fn Session.build<F, V, R, E>(
   assemble: fn(Str, Fields<F, V, R>) -> R fails E,
 ) -> Built<R> fails Refusal<F> | E {
   var plan = Plan<F, V> {}
-  draft = plan.draft(self, request)
-  entry = finish(draft, @entries, derive, assemble)
+  reference = plan.add_record(self, request)
+  start = @entries.size
+  for draft in plan.drafts {
+    entry = finish(draft, @entries, derive, assemble) catch problem {
+      @entries.truncate(start)
+      fail problem
+    }
+
+    @entries.push(entry)
+  }
 
   // Nothing can fail from here on.
   for name, number in plan.counters { @counters[name] = number }
-  @entries.push(entry)
-  Built { record: entry.record, reference: entry.reference }
+  Built {
+    record: @entries[reference.index].record,
+    reference,
+    associated: @entries[start..reference.index].map(entry => entry.record),
+  }
 }
 
 // Computes the fields that a draft lacks, and assembles its record.

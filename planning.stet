@@ -5,6 +5,10 @@ part of factories
 
 // What a build will add to the session.
 type Plan<F: Key + Copy + Owned, V: Copy + Owned> {
+  // Each comes after the records that it points to.
+  drafts: List<Draft<F, V>> = [],
+  // The catalog's associations that led to the record that's being planned, outermost first.
+  trail: List<Hop<F>> = [],
   // The last number drawn from each counter that this build uses.
   counters: Map<Text, Int> = Map(),
 }
@@ -19,34 +23,66 @@ type Draft<F: Key + Copy + Owned, V: Copy + Owned> {
 
 type Step<F: Key + Copy + Owned> = counter(Text, Int) | derived(Text, List<F>)
 
-fn Plan.draft<F, V, R: Copy + Owned>(
+// Plans a record, after the records that it needs, and returns the reference that it will have.
+fn Plan.add_record<F, V, R: Copy + Owned>(
   edit self,
   session: Session<F, V, R>,
   request: Request<F, V>,
-) -> Draft<F, V> fails Refusal<F> {
+) -> Ref fails Refusal<F> {
   factory = session.factories.get(request.factory) else fail :unknown_factory(request.factory)
+  winners = factory.winning_rules(request)
   var contents = Map<F, Content<V>>(), steps = List<(F, Step<F>)>()
-  rules = factory.winning_rules(request)
-  for field in dependencies_first(factory.name, rules) {
-    match rules[field] {
+  for field in dependencies_first(factory.name, winners) {
+    winner = winners[field]
+    match winner.rule {
       :value(value) => contents[field] = :value(value)
       :counter(name) => steps.push((field, :counter(name, @draw(session, name))))
       :derived(formula, dependencies) => steps.push((field, :derived(formula, dependencies)))
-      :one(link) => contents[field] = :one(resolve(session, link))
+      :one(link) => {
+        hop = hop_of(factory.name, field, winner.source)
+        contents[field] = :one(@follow(session, hop, link))
+      }
     }
   }
 
-  reference = Ref { session: session.name, factory: factory.name, index: session.size() }
-  Draft { reference, contents, steps }
+  index = session.size() + @drafts.size
+  reference = Ref { session: session.name, factory: factory.name, index }
+  @drafts.push(Draft { reference, contents, steps })
+  reference
 }
 
-fn resolve<F: Key + Copy + Owned, V: Copy + Owned, R: Copy + Owned>(
+// Returns the reference for an association, and plans its record if that's new.
+fn Plan.follow<F, V, R: Copy + Owned>(
+  edit self,
   session: Session<F, V, R>,
-  link: Link,
+  hop: Hop<F>?,
+  link: Link<F, V>,
 ) -> Ref fails Refusal<F> {
-  :existing(reference) = link
-  if not session.has(reference) { fail :dangling_reference(reference) }
+  depth = @trail.size
+  if hop is some(next) { @enter(next) }
+  reference = match link {
+    :fresh(request) => @add_record(session, request)
+    :existing(known) => if session.has(known) { known } else { fail :dangling_reference(known) }
+  }
+
+  @trail.truncate(depth)
   reference
+}
+
+// A rule in the catalog asks for the same thing each time, so one that leads back to itself would
+// never stop. A factory that leads back to itself may well stop, as when a manager has no manager.
+fn Plan.enter(edit self, hop: Hop<F>) fails Refusal<F> {
+  if @trail.find(hop) is some(start) { fail :association_cycle(copy @trail[start..]) }
+  @trail.push(hop)
+}
+
+// An override isn't a hop. It's written inside a request, which can't contain itself.
+fn hop_of<F: Key + Copy + Owned>(factory: Str, field: F, source: Source) -> Hop<F>? {
+  match source {
+    :defaults => :by_default(factory, field)
+    :from_trait(name) => :by_trait(factory, name, field)
+    :overrides => none
+  }
 }
 
 fn Plan.draw<F, V, R: Copy + Owned>(edit self, session: Session<F, V, R>, counter: Str) -> Int {
@@ -59,19 +95,19 @@ fn Plan.draw<F, V, R: Copy + Owned>(edit self, session: Session<F, V, R>, counte
 // aren't derived come first, as they were declared, which is the order that they draw numbers in.
 fn dependencies_first<F: Key + Copy + Owned, V: Copy + Owned>(
   factory: Str,
-  rules: Map<F, Rule<F, V>>,
+  winners: Map<F, Winner<F, V>>,
 ) -> List<F> fails Refusal<F> {
   var independent = List<F>(), derived = List<F>(), edges = List<(F, F)>()
-  for field, rule in rules {
-    :derived(_, dependencies) = rule else {
+  for field, winner in winners {
+    :derived(_, dependencies) = winner.rule else {
       independent.push(field)
       continue
     }
 
     derived.push(field)
     for dependency in dependencies {
-      needed = rules.get(dependency) else fail :missing_dependency(factory, field, dependency)
-      if needed is :derived(_, _) { edges.push((field, dependency)) }
+      needed = winners.get(dependency) else fail :missing_dependency(factory, field, dependency)
+      if needed.rule is :derived(_, _) { edges.push((field, dependency)) }
     }
   }
 

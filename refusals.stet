@@ -17,3 +17,12 @@ pub type Refusal<F: Key + Copy + Owned> =
   | derivation_cycle(Text, List<F>)
   // A reference to a record that this session hasn't built.
   | dangling_reference(Ref)
+  // Associations that each lead to the next. The last leads back to the first.
+  | association_cycle(List<Hop<F>>)
+
+// An association, by where it's written in the catalog.
+pub type Hop<F: Key + Copy + Owned> =
+  // A factory, and a field.
+  | by_default(Text, F)
+  // A factory, a trait and a field.
+  | by_trait(Text, Text, F)

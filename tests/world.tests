@@ -1,5 +1,5 @@
 // The types that the tests bring to the package. A record just lists what it was assembled from.
-import factories { Catalog, Content, Factory, Fields, Question, Ref, Request, Session }
+import factories { Catalog, Content, Factory, Fields, Question, Ref, Request, Rule, Session }
 
 pub type Field = id | name | price | tax | total | owner | parts
 pub data Row { factory: Text, contents: Map<Field, Content<Int>> }
@@ -34,6 +34,11 @@ pub fn make(edit world: World, request: Request<Field, Int>) -> Row {
 
 pub fn make_ref(edit world: World, request: Request<Field, Int>) -> Ref {
   world.build(request, derive, assemble).reference
+}
+
+// An association with a new record.
+pub fn fresh(factory: Str, traits: List<Text> = []) -> Rule<Field, Int> {
+  :one(:fresh(Request { factory, traits }))
 }
 
 pub fn Row.value(self, field: Field) -> Int? {

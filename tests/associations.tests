@@ -1,0 +1,102 @@
+import factories { Factory, Request, Trait }
+import ./world { Field, World, assemble, derive, fresh, make, make_ref, world_of }
+
+fn shop() -> World {
+  world_of([
+    Factory { name: "person", defaults: [(:id, :counter("people"))] },
+    Factory { name: "item", defaults: [(:id, :counter("items")), (:owner, fresh("person"))] },
+    Factory {
+      name: "clerk",
+      defaults: [(:owner, fresh("clerk", ["manager"]))],
+      traits: [
+        Trait { name: "manager", rules: [(:owner, fresh("clerk", ["director"]))] },
+        Trait { name: "director", rules: [(:owner, :value(0))] },
+        Trait { name: "farmer", rules: [(:owner, fresh("hen"))] },
+        Trait { name: "own boss", rules: [(:owner, fresh("clerk", ["own boss"]))] },
+      ],
+    },
+    Factory { name: "hen", defaults: [(:owner, fresh("egg"))] },
+    Factory { name: "egg", defaults: [(:owner, fresh("hen"))] },
+  ])
+}
+
+test "a fresh association is built first, and anew each time" {
+  var world = shop()
+  first = world.build(Request { factory: "item" }, derive, assemble)
+  second = world.build(Request { factory: "item" }, derive, assemble)
+  expect world.records().map(row => row.factory) == ["person", "item", "person", "item"]
+  expect first.record.link(:owner)?.index == 0 and second.record.link(:owner)?.index == 2
+  expect second.associated == [world.records()[2]] and second.reference.index == 3
+}
+
+test "overriding an association builds no spare record" {
+  var world = shop()
+  ann = make_ref(edit world, Request { factory: "person" })
+  _ = make(edit world, Request { factory: "item", overrides: [(:owner, :one(:existing(ann)))] })
+  _ = make(edit world, Request { factory: "item", overrides: [(:owner, :value(0))] })
+  bo = Request<Field, Int> { factory: "person", overrides: [(:id, :value(9))] }
+  _ = make(edit world, Request { factory: "item", overrides: [(:owner, :one(:fresh(bo)))] })
+  expect world.records().map(row => row.factory) == ["person", "item", "item", "person", "item"]
+  expect world.records()[3].value(:id) == 9 and world.counter("people") == 1
+}
+
+test "a factory may lead back to itself, if that comes to an end" {
+  var world = shop()
+  _ = make(edit world, Request { factory: "clerk" })
+  expect world.records().map(row => row.link(:owner)?.index) == [none, 0, 1]
+}
+
+test "using an association twice isn't a cycle" {
+  var world = shop()
+  _ = make(edit world, Request {
+    factory: "item",
+    overrides: [(:id, fresh("item")), (:owner, fresh("item"))],
+  })
+
+  expect world.size() == 5
+}
+
+test "a cycle is refused and named, unless an override breaks it" {
+  var world = shop()
+  expect make(edit world, Request {
+    factory: "clerk",
+    traits: ["farmer"],
+  }) fails :association_cycle([:by_default("hen", :owner), :by_default("egg", :owner)])
+
+  expect make(edit world, Request {
+    factory: "clerk",
+    traits: ["own boss"],
+  }) fails :association_cycle([:by_trait("clerk", "own boss", :owner)])
+
+  expect world.size() == 0
+  _ = make(edit world, Request { factory: "hen", overrides: [(:owner, :value(0))] })
+  expect world.size() == 1
+}
+
+test "a refusal in an association comes before any of the user's code runs" {
+  var world = shop()
+  request = Request<Field, Int> {
+    factory: "item",
+    overrides: [(:id, fresh("person")), (:owner, fresh("person", ["tall"]))],
+  }
+
+  expect world.build(
+    request,
+    _ => panic("derived"),
+    (_, _) => panic("assembled"),
+  ) fails :unknown_trait("person", "tall")
+}
+
+data Broken {}
+
+test "if the last record can't be assembled, its associations are taken back" {
+  var world = shop()
+  _ = make(edit world, Request { factory: "item" })
+  before = world.records()
+  expect world.build(Request { factory: "item" }, derive, (factory, fields) => {
+    if factory == "item" { fail Broken {} }
+    assemble(factory, fields)
+  }) fails Broken {}
+
+  expect world.records() == before and world.counter("people") == 1
+}
