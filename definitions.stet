@@ -3,7 +3,12 @@
 part of factories
 
 // Everything that a session can build.
-pub data Catalog<F: Key + Copy + Owned, V: Copy + Owned> { factories: List<Factory<F, V>> }
+pub data Catalog<F: Key + Copy + Owned, V: Copy + Owned> {
+  factories: List<Factory<F, V>>,
+  // The name of each shared record, and how to build it. Defining it here, and not where it's used,
+  // means that two users of it can't ask for different things.
+  shared: List<(Text, Request<F, V>)> = [],
+}
 
 // How to build one kind of record.
 pub data Factory<F: Key + Copy + Owned, V: Copy + Owned> {
@@ -30,6 +35,8 @@ pub type Rule<F: Key + Copy + Owned, V: Copy + Owned> =
 pub type Link<F: Key + Copy + Owned, V: Copy + Owned> =
   // A new one, each time that the rule is used.
   | fresh(Request<F, V>)
+  // The catalog's shared record of this name, which is built when it's first needed.
+  | shared(Text)
   // One that this session has already built.
   | existing(Ref)
 
@@ -56,6 +63,16 @@ fn Catalog.factories_by_name(self) -> Map<Text, Factory<F, V>> fails Refusal<F> 
     }
 
     by_name[factory.name] = factory
+  }
+
+  by_name
+}
+
+fn Catalog.shared_by_name(self) -> Map<Text, Request<F, V>> fails Refusal<F> {
+  var by_name = Map<Text, Request<F, V>>()
+  for (name, request) in @shared {
+    if by_name.has(name) { fail :duplicate_shared(name) }
+    by_name[name] = request
   }
 
   by_name

@@ -13,8 +13,10 @@ part definitions, fields, planning, refusals
 pub type Session<F: Key + Copy + Owned, V: Copy + Owned, R: Copy + Owned> {
   pub readonly name: Text,
   factories: Map<Text, Factory<F, V>>,
+  shared_requests: Map<Text, Request<F, V>>,
   entries: List<Entry<F, V, R>> = [],
   counters: Map<Text, Int> = Map(),
+  shared_records: Map<Text, Ref> = Map(),
 }
 
 // Points to a record. `index` is its position in `Session.records`, so it can serve as an id. The
@@ -40,7 +42,11 @@ pub data Built<R: Copy + Owned> {
 
 // Starts a session with no records. Give sessions that are in use together different names.
 pub fn Session.new(name: Str, catalog: Catalog<F, V>) -> Session<F, V, R> fails Refusal<F> {
-  Session { name, factories: catalog.factories_by_name() }
+  Session {
+    name,
+    factories: catalog.factories_by_name(),
+    shared_requests: catalog.shared_by_name(),
+  }
 }
 
 // Copies the session under a new name. The references made so far work in both, and from here on
@@ -72,6 +78,9 @@ pub fn Session.records(self) -> List<R> { @entries.map(entry => entry.record) }
 // The last number that a counter gave, or 0 if it hasn't been used.
 pub fn Session.counter(self, name: Str) -> Int { @counters.get(name) else 0 }
 
+// The shared record of this name, or none if no build has needed it yet.
+pub fn Session.shared_record(self, name: Str) -> Ref? { @shared_records.get(name) }
+
 // Builds a record and its associations, and adds them to the session. If the build fails, the
 // session is left as it was.
 //
@@ -97,6 +106,7 @@ pub fn Session.build<F, V, R, E>(
 
   // Nothing can fail from here on.
   for name, number in plan.counters { @counters[name] = number }
+  for name, record in plan.shared_records { @shared_records[name] = record }
   Built {
     record: @entries[reference.index].record,
     reference,

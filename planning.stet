@@ -11,6 +11,8 @@ type Plan<F: Key + Copy + Owned, V: Copy + Owned> {
   trail: List<Hop<F>> = [],
   // The last number drawn from each counter that this build uses.
   counters: Map<Text, Int> = Map(),
+  // The shared records that are among the drafts.
+  shared_records: Map<Text, Ref> = Map(),
 }
 
 // A record that has all it needs apart from the user's functions.
@@ -62,10 +64,23 @@ fn Plan.follow<F, V, R: Copy + Owned>(
   if hop is some(next) { @enter(next) }
   reference = match link {
     :fresh(request) => @add_record(session, request)
+    :shared(name) => @share(session, name)
     :existing(known) => if session.has(known) { known } else { fail :dangling_reference(known) }
   }
 
   @trail.truncate(depth)
+  reference
+}
+
+// Returns the reference of a shared record, and plans the record if this is its first use.
+fn Plan.share<F, V, R: Copy + Owned>(edit self, session: Session<F, V, R>, name: Str) -> Ref
+    fails Refusal<F> {
+  if (session.shared_record(name) else @shared_records.get(name)) is some(known) { return known }
+  request = session.shared_requests.get(name) else fail :unknown_shared(name)
+  @enter(:by_sharing(name))
+  reference = @add_record(session, request)
+  _ = @trail.pop()
+  @shared_records[name] = reference
   reference
 }
 

@@ -6,7 +6,9 @@ pub type Refusal<F: Key + Copy + Owned> =
   | duplicate_factory(Text)
   // A factory, and a name that two of its traits have.
   | duplicate_trait(Text, Text)
+  | duplicate_shared(Text)
   | unknown_factory(Text)
+  | unknown_shared(Text)
   // A factory, and a trait that it doesn't have.
   | unknown_trait(Text, Text)
   // A factory, and an overridden field that it doesn't have.
@@ -26,3 +28,5 @@ pub type Hop<F: Key + Copy + Owned> =
   | by_default(Text, F)
   // A factory, a trait and a field.
   | by_trait(Text, Text, F)
+  // A shared record's name.
+  | by_sharing(Text)
