@@ -30,6 +30,8 @@ pub type Rule<F: Key + Copy + Owned, V: Copy + Owned> =
   | derived(Text, List<F>)
   // An association with another record.
   | one(Link<F, V>)
+  // An association with a list of records, such as an invoice's lines.
+  | many(List<Link<F, V>>)
 
 // Which record an association points to.
 pub type Link<F: Key + Copy + Owned, V: Copy + Owned> =

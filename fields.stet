@@ -3,7 +3,7 @@
 part of factories
 
 // What a field holds once its rule has been run.
-pub type Content<V: Copy + Owned> = value(V) | one(Ref)
+pub type Content<V: Copy + Owned> = value(V) | one(Ref) | many(List<Ref>)
 
 // The final fields of one record. For a formula, it has only those that were declared as its
 // dependencies.
@@ -21,7 +21,11 @@ pub type Question<F: Key + Copy + Owned, V: Copy + Owned, R: Copy + Owned> =
   | derived(Str, Fields<F, V, R>)
 
 // One of your functions asked for something that its Fields don't hold.
-pub type ReadError<F: Key + Copy + Owned> = missing(F) | not_a_value(F) | not_one_record(F)
+pub type ReadError<F: Key + Copy + Owned> =
+  | missing(F)
+  | not_a_value(F)
+  | not_one_record(F)
+  | not_many_records(F)
 
 // Returns what a field holds, or none if there's no such field.
 pub fn Fields.get(self, field: F) -> read Content<V>? { @contents.get(field) }
@@ -42,7 +46,27 @@ pub fn Fields.record(self, field: F) -> R fails ReadError<F> { @entry(@reference
 
 // The fields of the record that an association points to, as in `linked(:customer).value(:name)`.
 pub fn Fields.linked(self, field: F) -> Fields<F, V, R> fails ReadError<F> {
-  Fields { contents: @entry(@reference(field)).contents, earlier: @earlier }
+  @fields_of(@reference(field))
+}
+
+// These three do the same for an association with many records.
+pub fn Fields.references(self, field: F) -> [Ref] fails ReadError<F> {
+  :many(references) = @content(field) else fail :not_many_records(field)
+  references
+}
+
+pub fn Fields.records(self, field: F) -> List<R> fails ReadError<F> {
+  @references(field).map(reference => @entry(reference).record)
+}
+
+pub fn Fields.all_linked(self, field: F) -> List<Fields<F, V, R>> fails ReadError<F> {
+  @references(field).map(reference => @fields_of(reference))
+}
+
+fn Fields.fields_of(self, reference: Ref) -> Fields<F, V, R> {
+  from self
+
+  Fields { contents: @entry(reference).contents, earlier: @earlier }
 }
 
 fn Fields.entry(self, reference: Ref) -> read Entry<F, V, R> {

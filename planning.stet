@@ -36,13 +36,16 @@ fn Plan.add_record<F, V, R: Copy + Owned>(
   var contents = Map<F, Content<V>>(), steps = List<(F, Step<F>)>()
   for field in dependencies_first(factory.name, winners) {
     winner = winners[field]
+    hop = hop_of(factory.name, field, winner.source)
     match winner.rule {
       :value(value) => contents[field] = :value(value)
       :counter(name) => steps.push((field, :counter(name, @draw(session, name))))
       :derived(formula, dependencies) => steps.push((field, :derived(formula, dependencies)))
-      :one(link) => {
-        hop = hop_of(factory.name, field, winner.source)
-        contents[field] = :one(@follow(session, hop, link))
+      :one(link) => contents[field] = :one(@follow(session, hop, link))
+      :many(links) => {
+        var references = List<Ref>()
+        for link in links { references.push(@follow(session, hop, link)) }
+        contents[field] = :many(references)
       }
     }
   }

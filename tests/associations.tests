@@ -15,6 +15,13 @@ fn shop() -> World {
         Trait { name: "own boss", rules: [(:owner, fresh("clerk", ["own boss"]))] },
       ],
     },
+    Factory {
+      name: "box",
+      defaults: [
+        (:parts, :many([:fresh(Request { factory: "item" }), :fresh(Request { factory: "item" })])),
+      ],
+    },
+    Factory { name: "tree", defaults: [(:parts, :many([:fresh(Request { factory: "tree" })]))] },
     Factory { name: "hen", defaults: [(:owner, fresh("egg"))] },
     Factory { name: "egg", defaults: [(:owner, fresh("hen"))] },
   ])
@@ -85,6 +92,26 @@ test "a refusal in an association comes before any of the user's code runs" {
     _ => panic("derived"),
     (_, _) => panic("assembled"),
   ) fails :unknown_trait("person", "tall")
+}
+
+test "an association may hold many records, in order" {
+  var world = shop()
+  box = make_ref(edit world, Request { factory: "box" })
+  fields = world.fields(box) else panic("it was just built")
+  expect fields.references(:parts).map(part => part.index) == [1, 3]
+  expect fields.records(:parts) == [world.records()[1], world.records()[3]]
+  expect fields.all_linked(:parts).map(part => part.linked(:owner).value(:id)) == [1, 2]
+  expect fields.linked(:parts) fails :not_one_record(:parts)
+  expect fields.all_linked(:parts)[0].records(:owner) fails :not_many_records(:owner)
+}
+
+test "a list of associations can form a cycle, and can be overridden" {
+  var world = shop()
+  expect make(edit world, Request { factory: "tree" }) fails :association_cycle([
+    :by_default("tree", :parts),
+  ])
+  _ = make(edit world, Request { factory: "tree", overrides: [(:parts, :many([]))] })
+  expect world.size() == 1
 }
 
 data Broken {}
