@@ -40,6 +40,12 @@ pub data Built<R: Copy + Owned> {
   associated: List<R>,
 }
 
+// What a list of requests made, in their order, and the session that holds it.
+pub data Batch<F: Key + Copy + Owned, V: Copy + Owned, R: Copy + Owned> {
+  built: List<Built<R>>,
+  session: Session<F, V, R>,
+}
+
 // Starts a session with no records. Give sessions that are in use together different names.
 pub fn Session.new(name: Str, catalog: Catalog<F, V>) -> Session<F, V, R> fails Refusal<F> {
   Session {
@@ -112,6 +118,19 @@ pub fn Session.build<F, V, R, E>(
     reference,
     associated: @entries[start..reference.index].map(entry => entry.record),
   }
+}
+
+// Builds several requests, all or none, and returns their records with an updated session. The one
+// that you pass is never changed, so it's copied if you use it again.
+pub fn build_all<F: Key + Copy + Owned, V: Copy + Owned, R: Copy + Owned, E>(
+  take session: Session<F, V, R>,
+  requests: [Request<F, V>],
+  derive: fn(Question<F, V, R>) -> V fails E,
+  assemble: fn(Str, Fields<F, V, R>) -> R fails E,
+) -> Batch<F, V, R> fails Refusal<F> | E {
+  var updated = session, built = List<Built<R>>()
+  for request in requests { built.push(updated.build(request, derive, assemble)) }
+  Batch { built, session: updated }
 }
 
 // Computes the fields that a draft lacks, and assembles its record.
