@@ -25,6 +25,10 @@ pub type Ref { pub readonly session: Text, pub readonly factory: Text, pub reado
 
 Ref is Equal
 
+Ref is Shown {
+  fn text(self) -> Text { "{@session}/{@factory}#{@index}" }
+}
+
 // A record, with the fields that it was assembled from.
 type Entry<F: Key + Copy + Owned, V: Copy + Owned, R: Copy + Owned> {
   reference: Ref,

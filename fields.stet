@@ -27,6 +27,17 @@ pub type ReadError<F: Key + Copy + Owned> =
   | not_one_record(F)
   | not_many_records(F)
 
+ReadError<F: Key + Copy + Owned + Shown> is Shown {
+  fn text(self) -> Text {
+    match self {
+      :missing(field) => "{field} isn't set, or isn't among the formula's dependencies"
+      :not_a_value(field) => "{field} holds an association, and not a value"
+      :not_one_record(field) => "{field} isn't an association with one record"
+      :not_many_records(field) => "{field} isn't an association with a list of records"
+    }
+  }
+}
+
 // Returns what a field holds, or none if there's no such field.
 pub fn Fields.get(self, field: F) -> read Content<V>? { @contents.get(field) }
 

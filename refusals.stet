@@ -30,3 +30,38 @@ pub type Hop<F: Key + Copy + Owned> =
   | by_trait(Text, Text, F)
   // A shared record's name.
   | by_sharing(Text)
+
+Refusal<F: Key + Copy + Owned + Shown> is Shown {
+  fn text(self) -> Text {
+    match self {
+      :duplicate_factory(name) => "two factories are named {name}"
+      :duplicate_trait(factory, name) => "two traits of {factory} are named {name}"
+      :duplicate_shared(name) => "two shared records are named {name}"
+      :unknown_factory(name) => "no factory is named {name}"
+      :unknown_shared(name) => "no shared record is named {name}"
+      :unknown_trait(factory, name) => "{factory} has no trait named {name}"
+      :unknown_field(factory, field) => "{factory} has no field {field} to override"
+      :missing_dependency(factory, field, dependency) =>
+        "{factory}.{field} depends on {dependency}, which nothing sets"
+      :derivation_cycle(factory, fields) => "fields of {factory} form a cycle: {cycle_text(fields)}"
+      :dangling_reference(reference) => "{reference} isn't a record of this session"
+      :association_cycle(hops) => "associations form a cycle: {cycle_text(hops)}"
+    }
+  }
+}
+
+Hop<F: Key + Copy + Owned + Shown> is Shown {
+  fn text(self) -> Text {
+    match self {
+      :by_default(factory, field) => "{factory}.{field}"
+      :by_trait(factory, name, field) => "{factory}.{field} (trait {name})"
+      :by_sharing(name) => "shared {name}"
+    }
+  }
+}
+
+// Lists a cycle's members, and then its first one again.
+fn cycle_text<T: Shown>(members: [T]) -> Text {
+  names = members.map(member => "{member}")
+  (names + names.first_items(1)).join(" -> ")
+}
