@@ -102,10 +102,24 @@ pub fn Session.build<F, V, R, E>(
   derive: fn(Question<F, V, R>) -> V fails E,
   assemble: fn(Str, Fields<F, V, R>) -> R fails E,
 ) -> Built<R> fails Refusal<F> | E {
+  claim if fails { identical(self, old self) }
+
+  // A build only adds records, and the last of them is the one that was asked for.
+  claim identical(@entries[..old @entries.size], old @entries)
+  claim if succeeds {
+    @has(result.reference)
+      and result.reference.factory == request.factory
+      and old @entries.size <= result.reference.index == @entries.size - 1
+      and identical(result.record, @entries[result.reference.index].record)
+  }
+
   var plan = Plan<F, V> {}
   reference = plan.add_record(self, request)
   start = @entries.size
-  for draft in plan.drafts {
+  for done, draft in plan.drafts {
+    invariant @entries.size == start + done and identical(@entries[..start], old @entries)
+    invariant every i in 0..done { @entries[start + i].reference == plan.drafts[i].reference }
+
     entry = finish(draft, @entries, derive, assemble) catch problem {
       @entries.truncate(start)
       fail problem
@@ -144,6 +158,8 @@ fn finish<F: Key + Copy + Owned, V: Copy + Owned, R: Copy + Owned, E>(
   derive: fn(Question<F, V, R>) -> V fails E,
   assemble: fn(Str, Fields<F, V, R>) -> R fails E,
 ) -> Entry<F, V, R> fails E {
+  claim if succeeds { result.reference == draft.reference }
+
   var contents = draft.contents
   for (field, step) in draft.steps {
     value = match step {

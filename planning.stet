@@ -31,6 +31,13 @@ fn Plan.add_record<F, V, R: Copy + Owned>(
   session: Session<F, V, R>,
   request: Request<F, V>,
 ) -> Ref fails Refusal<F> {
+  claim if succeeds {
+    @drafts.size > 0
+      and @drafts[@drafts.size - 1].reference == result
+      and result.index == session.size() + @drafts.size - 1
+      and result.factory == request.factory
+  }
+
   factory = session.factories.get(request.factory) else fail :unknown_factory(request.factory)
   winners = factory.winning_rules(request)
   var contents = Map<F, Content<V>>(), steps = List<(F, Step<F>)>()
@@ -41,6 +48,7 @@ fn Plan.add_record<F, V, R: Copy + Owned>(
       :value(value) => contents[field] = :value(value)
       :counter(name) => steps.push((field, :counter(name, @draw(session, name))))
       :derived(formula, dependencies) => steps.push((field, :derived(formula, dependencies)))
+      // allow(may-not-terminate): overrides nest finitely, and `enter` allows each hop only once.
       :one(link) => contents[field] = :one(@follow(session, hop, link))
       :many(links) => {
         var references = List<Ref>()
@@ -51,7 +59,7 @@ fn Plan.add_record<F, V, R: Copy + Owned>(
   }
 
   index = session.size() + @drafts.size
-  reference = Ref { session: session.name, factory: factory.name, index }
+  reference = Ref { session: session.name, factory: request.factory, index }
   @drafts.push(Draft { reference, contents, steps })
   reference
 }
