@@ -7,7 +7,7 @@ pub module
 
 import graph
 
-part definitions, fields, planning, refusals
+part definitions, fields, planning, refusals, specs
 
 // The records that have been built so far, and the catalog that they're built from.
 pub type Session<F: Key + Copy + Owned, V: Copy + Owned, R: Copy + Owned> {
@@ -18,6 +18,11 @@ pub type Session<F: Key + Copy + Owned, V: Copy + Owned, R: Copy + Owned> {
   counters: Map<Text, Int> = Map(),
   shared_records: Map<Text, Ref> = Map(),
 }
+  // Every reference points to a record that was built earlier in this session.
+  claim all_point_back(@entries)
+  claim every _, reference in @shared_records {
+    is_entry_before(reference, @entries, @entries.size)
+  }
 
 // Points to a record. `index` is its position in `Session.records`, so it can serve as an id. The
 // two names keep a session from mistaking another's reference for one of its own.
@@ -119,6 +124,7 @@ pub fn Session.build<F, V, R, E>(
   for done, draft in plan.drafts {
     invariant @entries.size == start + done and identical(@entries[..start], old @entries)
     invariant every i in 0..done { @entries[start + i].reference == plan.drafts[i].reference }
+    invariant all_point_back(@entries)
 
     entry = finish(draft, @entries, derive, assemble) catch problem {
       @entries.truncate(start)
@@ -159,6 +165,11 @@ fn finish<F: Key + Copy + Owned, V: Copy + Owned, R: Copy + Owned, E>(
   assemble: fn(Str, Fields<F, V, R>) -> R fails E,
 ) -> Entry<F, V, R> fails E {
   claim if succeeds { result.reference == draft.reference }
+  claim if succeeds {
+    every field, content in result.contents {
+      content is :value(_) or identical(draft.contents.get(field), some(content))
+    }
+  }
 
   var contents = draft.contents
   for (field, step) in draft.steps {

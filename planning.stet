@@ -31,6 +31,11 @@ fn Plan.add_record<F, V, R: Copy + Owned>(
   session: Session<F, V, R>,
   request: Request<F, V>,
 ) -> Ref fails Refusal<F> {
+  proved require @resolves(session)
+  claim if succeeds {
+    @resolves(session) and @extends(old self) and is_known(result, session, @drafts, @drafts.size)
+  }
+
   claim if succeeds {
     @drafts.size > 0
       and @drafts[@drafts.size - 1].reference == result
@@ -42,6 +47,13 @@ fn Plan.add_record<F, V, R: Copy + Owned>(
   winners = factory.winning_rules(request)
   var contents = Map<F, Content<V>>(), steps = List<(F, Step<F>)>()
   for field in dependencies_first(factory.name, winners) {
+    invariant @resolves(session) and @extends(old self)
+    invariant every _, content in contents {
+      every reference in content.references() {
+        is_known(reference, session, @drafts, @drafts.size)
+      }
+    }
+
     winner = winners[field]
     hop = hop_of(factory.name, field, winner.source)
     match winner.rule {
@@ -50,11 +62,7 @@ fn Plan.add_record<F, V, R: Copy + Owned>(
       :derived(formula, dependencies) => steps.push((field, :derived(formula, dependencies)))
       // allow(may-not-terminate): overrides nest finitely, and `enter` allows each hop only once.
       :one(link) => contents[field] = :one(@follow(session, hop, link))
-      :many(links) => {
-        var references = List<Ref>()
-        for link in links { references.push(@follow(session, hop, link)) }
-        contents[field] = :many(references)
-      }
+      :many(links) => contents[field] = :many(@follow_all(session, hop, links))
     }
   }
 
@@ -71,6 +79,11 @@ fn Plan.follow<F, V, R: Copy + Owned>(
   hop: Hop<F>?,
   link: Link<F, V>,
 ) -> Ref fails Refusal<F> {
+  proved require @resolves(session)
+  claim if succeeds {
+    @resolves(session) and @extends(old self) and is_known(result, session, @drafts, @drafts.size)
+  }
+
   depth = @trail.size
   if hop is some(next) { @enter(next) }
   reference = match link {
@@ -83,9 +96,38 @@ fn Plan.follow<F, V, R: Copy + Owned>(
   reference
 }
 
+fn Plan.follow_all<F, V, R: Copy + Owned>(
+  edit self,
+  session: Session<F, V, R>,
+  hop: Hop<F>?,
+  links: [Link<F, V>],
+) -> List<Ref> fails Refusal<F> {
+  proved require @resolves(session)
+  claim if succeeds {
+    @resolves(session)
+      and @extends(old self)
+      and every reference in result { is_known(reference, session, @drafts, @drafts.size) }
+  }
+
+  var references = List<Ref>()
+  for link in links {
+    invariant @resolves(session) and @extends(old self)
+    invariant every reference in references { is_known(reference, session, @drafts, @drafts.size) }
+
+    references.push(@follow(session, hop, link))
+  }
+
+  references
+}
+
 // Returns the reference of a shared record, and plans the record if this is its first use.
 fn Plan.share<F, V, R: Copy + Owned>(edit self, session: Session<F, V, R>, name: Str) -> Ref
     fails Refusal<F> {
+  proved require @resolves(session)
+  claim if succeeds {
+    @resolves(session) and @extends(old self) and is_known(result, session, @drafts, @drafts.size)
+  }
+
   if (session.shared_record(name) else @shared_records.get(name)) is some(known) { return known }
   request = session.shared_requests.get(name) else fail :unknown_shared(name)
   @enter(:by_sharing(name))

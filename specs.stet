@@ -1,0 +1,67 @@
+// The terms that the claims are written in. None of this is compiled.
+
+part of factories
+
+// Every reference in a field.
+spec fn Content.references(self) -> [Ref] {
+  match self {
+    :value(_) => []
+    :one(reference) => [reference]
+    :many(references) => references
+  }
+}
+
+// Whether a reference is that of an entry before position `end`.
+spec fn is_entry_before<F: Key + Copy + Owned, V: Copy + Owned, R: Copy + Owned>(
+  reference: Ref,
+  entries: [Entry<F, V, R>],
+  end: Int,
+) -> Bool {
+  reference.index < end
+    and reference.index < entries.size
+    and entries[reference.index].reference == reference
+}
+
+// Whether every reference in these entries points to an entry that comes before its own.
+spec fn all_point_back<F: Key + Copy + Owned, V: Copy + Owned, R: Copy + Owned>(
+  entries: [Entry<F, V, R>],
+) -> Bool {
+  every position, entry in entries {
+    every _, content in entry.contents {
+      every reference in content.references() { is_entry_before(reference, entries, position) }
+    }
+  }
+}
+
+// Whether a reference is that of one of the session's records, or of one of the first `end` drafts.
+spec fn is_known<F: Key + Copy + Owned, V: Copy + Owned, R: Copy + Owned>(
+  reference: Ref,
+  session: Session<F, V, R>,
+  drafts: [Draft<F, V>],
+  end: Int,
+) -> Bool {
+  at = reference.index - session.entries.size
+  if at < 0 {
+    session.entries[reference.index].reference == reference
+  } else {
+    at < end and at < drafts.size and drafts[at].reference == reference
+  }
+}
+
+// Whether all of a plan's references will resolve, once its drafts are added to the session.
+spec fn Plan.resolves<F, V, R: Copy + Owned>(self, session: Session<F, V, R>) -> Bool {
+  (every position, draft in @drafts {
+    every _, content in draft.contents {
+      every reference in content.references() { is_known(reference, session, @drafts, position) }
+    }
+  })
+    and every _, reference in @shared_records {
+      is_known(reference, session, @drafts, @drafts.size)
+    }
+}
+
+// Whether a plan has kept the drafts of an earlier one.
+spec fn Plan.extends(self, earlier: Plan<F, V>) -> Bool {
+  @drafts.size >= earlier.drafts.size
+    and every position, draft in earlier.drafts { @drafts[position].reference == draft.reference }
+}
