@@ -82,6 +82,14 @@ fn Catalog.shared_by_name(self) -> Map<Text, Request<F, V>> fails Refusal<F> {
 
 // Chooses one rule for each field. The rules that lose are never run, so they cost nothing.
 fn Factory.winning_rules(self, request: Request<F, V>) -> Map<F, Winner<F, V>> fails Refusal<F> {
+  claim if succeeds {
+    every position, (field, rule) in request.overrides {
+      if is_last_for_field(request.overrides, position) {
+        result.get(field) is some(winner) and identical(winner.rule, rule)
+      }
+    }
+  }
+
   var winners = Map<F, Winner<F, V>>()
   for (field, rule) in @defaults { winners[field] = Winner { rule, source: :defaults } }
   for name in request.traits {
@@ -91,7 +99,14 @@ fn Factory.winning_rules(self, request: Request<F, V>) -> Map<F, Winner<F, V>> f
     }
   }
 
-  for (field, rule) in request.overrides {
+  for done, (field, rule) in request.overrides {
+    invariant every position in 0..done {
+      if is_last_for_field(request.overrides, position) {
+        winners.get(request.overrides[position].0) is some(winner)
+          and identical(winner.rule, request.overrides[position].1)
+      }
+    }
+
     // The assembler wouldn't read such a field, so the override would be lost without a word.
     if not @has_field(field) { fail :unknown_field(@name, field) }
     winners[field] = Winner { rule, source: :overrides }

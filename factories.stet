@@ -109,6 +109,11 @@ pub fn Session.build<F, V, R, E>(
 ) -> Built<R> fails Refusal<F> | E {
   claim if fails { identical(self, old self) }
 
+  // An override always wins.
+  claim if succeeds {
+    request.overrides_are_met(@entries[result.reference.index].contents)
+  }
+
   // A build only adds records, and the last of them is the one that was asked for.
   claim identical(@entries[..old @entries.size], old @entries)
   claim if succeeds {
@@ -125,6 +130,9 @@ pub fn Session.build<F, V, R, E>(
     invariant @entries.size == start + done and identical(@entries[..start], old @entries)
     invariant every i in 0..done { @entries[start + i].reference == plan.drafts[i].reference }
     invariant all_point_back(@entries)
+    invariant if done == plan.drafts.size {
+      request.overrides_are_met(@entries[reference.index].contents)
+    }
 
     entry = finish(draft, @entries, derive, assemble) catch problem {
       @entries.truncate(start)
@@ -169,6 +177,10 @@ fn finish<F: Key + Copy + Owned, V: Copy + Owned, R: Copy + Owned, E>(
     every field, content in result.contents {
       content is :value(_) or identical(draft.contents.get(field), some(content))
     }
+  }
+
+  claim if succeeds and draft.only_fills_gaps() {
+    every field, content in draft.contents { identical(result.contents.get(field), some(content)) }
   }
 
   var contents = draft.contents

@@ -43,10 +43,29 @@ fn Plan.add_record<F, V, R: Copy + Owned>(
       and result.factory == request.factory
   }
 
+  claim if succeeds {
+    @drafts.last() is some(draft)
+      and draft.only_fills_gaps()
+      and request.overrides_are_met(draft.contents)
+  }
+
   factory = session.factories.get(request.factory) else fail :unknown_factory(request.factory)
   winners = factory.winning_rules(request)
   var contents = Map<F, Content<V>>(), steps = List<(F, Step<F>)>()
-  for field in dependencies_first(factory.name, winners) {
+  order = dependencies_first(factory.name, winners)
+  for done, field in order {
+    invariant every seen in order[..done] {
+      winners.get(seen) is some(won) and won.rule.is_met(seen, contents)
+    }
+
+    invariant every (pending, _) in steps {
+      winners.get(pending) is some(won) and won.rule is :counter(_) | :derived(_, _)
+    }
+
+    invariant every held, _ in contents {
+      winners.get(held) is some(won) and won.rule is :value(_) | :one(_) | :many(_)
+    }
+
     invariant @resolves(session) and @extends(old self)
     invariant every _, content in contents {
       every reference in content.references() {
@@ -165,6 +184,10 @@ fn dependencies_first<F: Key + Copy + Owned, V: Copy + Owned>(
   factory: Str,
   winners: Map<F, Winner<F, V>>,
 ) -> List<F> fails Refusal<F> {
+  claim if succeeds {
+    every field, winner in winners { winner.rule is :derived(_, _) or result.has(field) }
+  }
+
   var independent = List<F>(), derived = List<F>(), edges = List<(F, F)>()
   for field, winner in winners {
     :derived(_, dependencies) = winner.rule else {

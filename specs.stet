@@ -65,3 +65,33 @@ spec fn Plan.extends(self, earlier: Plan<F, V>) -> Bool {
   @drafts.size >= earlier.drafts.size
     and every position, draft in earlier.drafts { @drafts[position].reference == draft.reference }
 }
+
+// Whether the rule at a position is the last in its list for that field.
+spec fn is_last_for_field<F: Key + Copy + Owned, V: Copy + Owned>(
+  rules: [(F, Rule<F, V>)],
+  position: Int,
+) -> Bool {
+  0 <= position < rules.size
+    and every later in position + 1..rules.size { rules[later].0 != rules[position].0 }
+}
+
+// Whether a field holds the value or the existing record that its rule gives. For other rules, this
+// says nothing.
+spec fn Rule.is_met(self, field: F, contents: Map<F, Content<V>>) -> Bool {
+  match self {
+    :value(wanted) => contents.get(field) is some(:value(held)) and identical(held, wanted)
+    :one(:existing(wanted)) => contents.get(field) is some(:one(held)) and held == wanted
+    else => true
+  }
+}
+
+spec fn Request.overrides_are_met(self, contents: Map<F, Content<V>>) -> Bool {
+  every position, (field, rule) in @overrides {
+    if is_last_for_field(@overrides, position) { rule.is_met(field, contents) }
+  }
+}
+
+// Whether a draft's steps leave alone the fields that it already has.
+spec fn Draft.only_fills_gaps(self) -> Bool {
+  every (field, _) in @steps { not @contents.has(field) }
+}
