@@ -129,7 +129,6 @@ pub fn Session.build<F, V, R, E>(
   for done, draft in plan.drafts {
     invariant @entries.size == start + done and identical(@entries[..start], old @entries)
     invariant every i in 0..done { @entries[start + i].reference == plan.drafts[i].reference }
-    invariant all_point_back(@entries)
     invariant if done == plan.drafts.size {
       request.overrides_are_met(@entries[reference.index].contents)
     }

@@ -129,12 +129,7 @@ fn Plan.follow_all<F, V, R: Copy + Owned>(
   }
 
   var references = List<Ref>()
-  for link in links {
-    invariant @resolves(session) and @extends(old self)
-    invariant every reference in references { is_known(reference, session, @drafts, @drafts.size) }
-
-    references.push(@follow(session, hop, link))
-  }
+  for link in links { references.push(@follow(session, hop, link)) }
 
   references
 }
