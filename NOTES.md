@@ -1,5 +1,9 @@
 # Notes
 
+## Open questions
+- **What makes two sessions different?** A session is a plain value, so it's known by the name that its user gives it. A reference from a session with another name is refused. One from a session with the same name, such as a plain copy, is accepted if this session has a record of the same factory at that position, and then means that record. A random id would close this gap, but builds would no longer repeat exactly, and every user would have to grant a port.
+- **Should an override be able to add a field?** The spec says that overrides always win. One for a field that neither the defaults nor any of the factory's traits mention is refused, since the assembler would most likely ignore it without a word.
+
 ## Rules that must always hold
 1. What I set in a test is what I get. My override beats every trait, default, counter and derivation.
 2. When I override an association, no spare record is built.
@@ -8,3 +12,13 @@
 5. Cycles, unknown traits and dangling references are refused, and a build that fails leaves my session exactly as it was.
 6. A counter never gives the same number twice in a session.
 7. A shared record is built once in a session, and everything that asks for it gets that one.
+
+## Other rules
+- If one list of rules names a field twice, the last wins, so `common + [special]` works.
+- A catalog that has two factories or shared records of one name, or a factory with two traits of one name, is refused when the session starts.
+- Anything else is judged build by build, and only for the rules that win. So an override can break a cycle, and a mistake in a rule that loses isn't reported.
+- A factory may be associated with itself, as long as the chain ends. Only the stack limits a chain's length, and 50,000 links fit.
+- Numbers are drawn, and associations built, in the order that their fields are first named: in the defaults, then the traits, then the overrides.
+- Counters belong to the session, so factories that name the same one share it. A counter doesn't skip a number that an override has used.
+- An override may change a field's kind, as from an association to a value, and may point to a record of any factory.
+- Only associations are checked for dangling references. The package doesn't look inside the user's values.
