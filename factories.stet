@@ -66,7 +66,16 @@ pub fn Session.new(name: Str, catalog: Catalog<F, V>) -> Session<F, V, R> fails 
 
 // Copies the session under a new name. The references made so far work in both, and from here on
 // each refuses the other's.
-pub fn Session.fork(self, name: Str) -> Session<F, V, R> { Session { ..self, name } }
+pub fn Session.fork(self, name: Str) -> Session<F, V, R> {
+  // Only the name differs.
+  claim result.name == name and identical(Session { ..result, name: @name }, self)
+
+  // So the fork doesn't give a number again, or build a shared record again.
+  claim every counter: Text { result.counter(counter) == @counter(counter) }
+  claim every shared: Text { result.shared_record(shared) == @shared_record(shared) }
+
+  Session { ..self, name }
+}
 
 // Whether a reference points to a record of this session.
 pub fn Session.has(self, reference: Ref) -> Bool {
