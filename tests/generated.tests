@@ -1,5 +1,5 @@
-// Runs random catalogs and requests through both the package and the model.
-import factories { Catalog, Factory, Link, Ref, Refusal, Request, Rule, Trait }
+// Runs random catalogs, requests, batches and forks through both the package and the model.
+import factories { Built, Catalog, Factory, Link, Ref, Refusal, Request, Rule, Trait, build_all }
 import random
 import ./model { Cell, Model, Record, Refused }
 import ./world { Field, Row, World, assemble, derive, make_ref, world_of }
@@ -84,51 +84,125 @@ fn kind_of(refusal: Refusal<Field>) -> Refused {
   }
 }
 
-// Returns how each of a session's builds ended, which is none for one that succeeded.
-fn compare_with_model(seed: u64) -> List<Refused?> {
+// A session, beside the model of it.
+type Branch { world: World, model: Model }
+
+type Call = build(Request<Field, Int>) | build_all(List<Request<Field, Int>>)
+
+fn Call.requests(self) -> List<Request<Field, Int>> {
+  match self {
+    :build(request) => [request]
+    :build_all(requests) => requests
+  }
+}
+
+fn Call.run(self, edit world: World) -> List<Built<Row>> {
+  match self {
+    :build(request) => [world.build(request, derive, assemble)]
+    :build_all(requests) => {
+      batch = build_all(world, requests, derive, assemble)
+      world = batch.session
+      batch.built
+    }
+  }
+}
+
+// Makes a call of both, and returns why it was refused, or none if it succeeded.
+fn Branch.compare_call(edit self, call: Call, edit references: List<Ref>) -> Refused? {
+  var attempt = @model, positions = List<Int>(), next = @model.records.size
+  expected: Refused? = {
+    for request in call.requests() { positions.push(attempt.build(request)) }
+    @model = attempt
+    none
+  } catch refused {
+    some(refused)
+  }
+
+  results = call.run(edit @world) catch Refusal(refusal) {
+    expect kind_of(refusal) == expected
+    return expected
+  }
+
+  expect expected is none and results.map(it => Int(it.reference.index)) == positions
+  for built in results {
+    position = built.reference.index
+    expect as_record(built.record) == @model.records[position]
+    expect built.associated.map(as_record) == @model.records[next..position]
+    expect built.reference.session == @model.name
+    references.push(built.reference)
+    next = position + 1
+  }
+
+  none
+}
+
+fn Branch.compare_state(self, references: [Ref]) {
+  expect @world.records().map(as_record) == @model.records
+  expect trait_names.all(name => @world.counter(name) == @model.draws.count(it => it == name))
+  expect shared_names.all(name => @world.shared_record(name)?.index == @model.shared.get(name))
+  for reference in references {
+    expected: Record? = if @model.has(reference) { @model.records[reference.index] } else { none }
+    expect @world.get(reference).map(as_record) == expected
+    expect @world.fields(reference).map(it => as_record(assemble(reference.factory, it)))
+      == expected
+  }
+}
+
+// How a call ended, where `refused` is none if it succeeded.
+data Ending { call: Call, is_in_fork: Bool, refused: Refused? }
+
+fn compare_with_model(seed: u64) -> List<Ending> {
   var elsewhere = world_of([Factory { name: "a" }]).fork("elsewhere")
   foreign = make_ref(edit elsewhere, Request { factory: "a" })
+
+  // All the branches draw from these references, so each is offered the others'.
   var dice = Dice { rng: random.new(seed), references: [foreign] }
   catalog = Catalog {
     factories: factory_names[..3].map(name => dice.factory(name)),
     shared: shared_names[..2].map(name => (name, dice.request(1))),
   }
 
-  var world = World.new("test", catalog), model = Model { catalog }, endings = List<Refused?>()
-  for _ in 0..12 {
-    request = dice.request(0)
-    var attempt = model
-    expected: Refused? = {
-      _ = attempt.build(request)
-      model = attempt
-      none
-    } catch refused {
-      some(refused)
+  var branches = List<Branch>(), endings = List<Ending>()
+  branches.push(Branch {
+    world: World.new("test", catalog),
+    model: Model { name: "test", catalog },
+  })
+
+  for turn in 0..20 {
+    if dice.rng.below(8) == 0 {
+      parent = branches[dice.rng.below(branches.size)]
+      name = "fork {turn}"
+      branches.push(Branch {
+        world: parent.world.fork(name),
+        model: Model { ..parent.model, name },
+      })
     }
 
-    ending: Refused? = {
-      built = world.build(request, derive, assemble)
-      expect as_record(built.record) == model.records[built.reference.index]
-      dice.references.push(built.reference)
-      none
-    } catch Refusal(refusal) {
-      some(kind_of(refusal))
+    call: Call = if dice.rng.below(3) == 0 {
+      :build_all(List.filled_by(dice.rng.below(4), _ => dice.request(0)))
+    } else {
+      :build(dice.request(0))
     }
 
-    expect ending == expected
-    expect world.records().map(as_record) == model.records
-    expect trait_names.all(name => world.counter(name) == model.draws.count(it => it == name))
-    expect shared_names.all(name => world.shared_record(name)?.index == model.shared.get(name))
-    endings.push(ending)
+    at = dice.rng.below(branches.size)
+    refused = branches[at].compare_call(call, edit dice.references)
+    branches[at].compare_state(dice.references)
+    endings.push(Ending { call, is_in_fork: at > 0, refused })
   }
 
+  for branch in branches { branch.compare_state(dice.references) }
   endings
 }
 
-test "a session agrees with the model" (seed: u64) { _ = compare_with_model(seed) }
+test "a session and its forks agree with the model" (seed: u64) { _ = compare_with_model(seed) }
 
-test "the generated builds often succeed, and meet every kind of refusal" {
+test "the generated builds, batches and forks often succeed, and meet every kind of refusal" {
   endings = List.filled_by(300, seed => compare_with_model(u64(seed))).flat_map(it => it)
-  expect endings.count(it => it is none) > 500
-  for refused in Refused.all { expect endings.count(it => it == refused) >= 3 }
+  builds = endings.filter(it => it.call is :build(_))
+  batches = endings.filter(it => it.call.requests().size > 1)
+  in_forks = builds.filter(it => it.is_in_fork)
+  for (group, successes) in [(builds, 500), (batches, 100), (in_forks, 200)] {
+    expect group.count(it => it.refused is none) > successes
+    for refused in Refused.all { expect group.count(it => it.refused == refused) >= 3 }
+  }
 }

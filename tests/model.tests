@@ -17,9 +17,13 @@ pub type Refused =
   | association
   | dangling
 
+// A fork is a copy with another name.
 pub data Model {
+  name: Text,
   catalog: Catalog<Field, Int>,
   records: List<Record> = [],
+  // For each record, the name of the session that built it.
+  builders: List<Text> = [],
   // A counter's name, once for each number that it has given.
   draws: List<Text> = [],
   shared: Map<Text, Int> = Map(),
@@ -63,17 +67,19 @@ pub fn Model.build(edit self, request: Request<Field, Int>, depth: Int = 0) -> I
     cells: Map.of(fields, field => (field, final_cell(rules, cells, field))),
   })
 
+  @builders.push(@name)
   @records.size - 1
+}
+
+// No two sessions in a test have the same name, so the name and the position settle this.
+pub fn Model.has(self, reference: Ref) -> Bool {
+  @builders.get(reference.index) == reference.session
 }
 
 fn Model.position(edit self, link: Link<Field, Int>, depth: Int) -> Int fails Refused {
   match link {
     :fresh(request) => @build(request, depth + 1)
-    :existing(reference) => if reference.session == "test" {
-      reference.index
-    } else {
-      fail :dangling
-    }
+    :existing(reference) => if @has(reference) { reference.index } else { fail :dangling }
     :shared(name) => {
       if not @shared.has(name) {
         (_, request) = @catalog.shared.first_where(it => it.0 == name) else fail :shared
