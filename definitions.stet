@@ -90,11 +90,39 @@ fn Factory.winning_rules(self, request: Request<F, V>) -> Map<F, Winner<F, V>> f
     }
   }
 
+  claim if succeeds {
+    every field: F { identical(rule_in(result, field), @rule_for(request, field)) }
+  }
+
+  // It refuses an unknown trait or field, and nothing else.
+  claim (fails :unknown_trait(_, _)) == not @has_traits(request.traits)
+  claim succeeds
+    == (@has_traits(request.traits) and every (field, _) in request.overrides { @has_field(field) })
+
   var winners = Map<F, Winner<F, V>>()
-  for (field, rule) in @defaults { winners[field] = Winner { rule, source: :defaults } }
-  for name in request.traits {
+  for done, (field, rule) in @defaults {
+    invariant every other: F {
+      identical(rule_in(winners, other), last_rule(@defaults[..done], other))
+    }
+
+    winners[field] = Winner { rule, source: :defaults }
+  }
+
+  for applied, name in request.traits {
+    invariant every other: F {
+      identical(rule_in(winners, other), @catalog_rule(request.traits[..applied], other))
+    }
+
     chosen = @traits.first_where(it => it.name == name) else fail :unknown_trait(@name, name)
-    for (field, rule) in chosen.rules {
+    for done, (field, rule) in chosen.rules {
+      invariant every other: F {
+        identical(
+          rule_in(winners, other),
+          last_rule(chosen.rules[..done], other)
+            else @catalog_rule(request.traits[..applied], other),
+        )
+      }
+
       winners[field] = Winner { rule, source: :from_trait(name) }
     }
   }
@@ -105,6 +133,13 @@ fn Factory.winning_rules(self, request: Request<F, V>) -> Map<F, Winner<F, V>> f
         winners.get(request.overrides[position].0) is some(winner)
           and identical(winner.rule, request.overrides[position].1)
       }
+    }
+
+    invariant every other: F {
+      identical(
+        rule_in(winners, other),
+        last_rule(request.overrides[..done], other) else @catalog_rule(request.traits, other),
+      )
     }
 
     // The assembler wouldn't read such a field, so the override would be lost without a word.

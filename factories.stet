@@ -123,6 +123,9 @@ pub fn Session.build<F, V, R, E>(
     request.overrides_are_met(@entries[result.reference.index].contents)
   }
 
+  // An unknown trait is refused.
+  claim if (old self).lacks_a_trait(request) { fails :unknown_trait(_, _) }
+
   // A build only adds records, and the last of them is the one that was asked for.
   claim identical(@entries[..old @entries.size], old @entries)
   claim if succeeds {

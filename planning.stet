@@ -49,6 +49,8 @@ fn Plan.add_record<F, V, R: Copy + Owned>(
       and request.overrides_are_met(draft.contents)
   }
 
+  claim if session.lacks_a_trait(request) { fails :unknown_trait(_, _) }
+
   factory = session.factories.get(request.factory) else fail :unknown_factory(request.factory)
   winners = factory.winning_rules(request)
   var contents = Map<F, Content<V>>(), steps = List<(F, Step<F>)>()

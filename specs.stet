@@ -95,3 +95,41 @@ spec fn Request.overrides_are_met(self, contents: Map<F, Content<V>>) -> Bool {
 spec fn Draft.only_fills_gaps(self) -> Bool {
   every (field, _) in @steps { not @contents.has(field) }
 }
+
+// The rule that has to decide a field, or none if the record mustn't have that field.
+spec fn Factory.rule_for(self, request: Request<F, V>, field: F) -> Rule<F, V>? {
+  last_rule(request.overrides, field) else @catalog_rule(request.traits, field)
+}
+
+// A field's rule in the last of these traits that has one, or else its default.
+spec fn Factory.catalog_rule(self, traits: [Text], field: F) -> Rule<F, V>? {
+  name = traits.last() else return last_rule(@defaults, field)
+  chosen = try @traits.first_where(it => it.name == name)
+  last_rule(chosen.rules, field) else @catalog_rule(traits[..traits.size - 1], field)
+}
+
+spec fn last_rule<F: Key + Copy + Owned, V: Copy + Owned>(
+  rules: [(F, Rule<F, V>)],
+  field: F,
+) -> Rule<F, V>? {
+  (named, rule) = try rules.last()
+  if named == field { rule } else { last_rule(rules[..rules.size - 1], field) }
+}
+
+spec fn rule_in<F: Key + Copy + Owned, V: Copy + Owned>(
+  winners: Map<F, Winner<F, V>>,
+  field: F,
+) -> Rule<F, V>? {
+  (try winners.get(field)).rule
+}
+
+spec fn Factory.has_traits(self, names: [Text]) -> Bool {
+  every name in names {
+    any declared in @traits { declared.name == name }
+  }
+}
+
+// Whether a request names a factory that exists, and a trait that it doesn't have.
+spec fn Session.lacks_a_trait(self, request: Request<F, V>) -> Bool {
+  @factories.get(request.factory) is some(factory) and not factory.has_traits(request.traits)
+}
