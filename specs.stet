@@ -133,3 +133,13 @@ spec fn Factory.has_traits(self, names: [Text]) -> Bool {
 spec fn Session.lacks_a_trait(self, request: Request<F, V>) -> Bool {
   @factories.get(request.factory) is some(factory) and not factory.has_traits(request.traits)
 }
+
+spec fn Rule.dependencies(self) -> [F] {
+  if self is :derived(_, fields) { fields } else { [] }
+}
+
+spec fn comes_before<T: Exact>(items: [T], first: T, second: T) -> Bool {
+  any later, item in items {
+    identical(item, second) and any at in 0..later { identical(items[at], first) }
+  }
+}
