@@ -7,7 +7,7 @@ pub module
 
 import graph
 
-part definitions, fields, planning, refusals, specs
+part definitions, fields, planning, refusals, specs, proofs/plans
 
 // The records that have been built so far, and the catalog that they're built from.
 pub type Session<F: Key + Copy + Owned, V: Copy + Owned, R: Copy + Owned> {
@@ -17,12 +17,16 @@ pub type Session<F: Key + Copy + Owned, V: Copy + Owned, R: Copy + Owned> {
   entries: List<Entry<F, V, R>> = [],
   counters: Map<Text, Int> = Map(),
   shared_records: Map<Text, Ref> = Map(),
+  // What asked for each record. A request that's passed to `build` counts as a fresh link.
+  origins: ProofOnly<List<Link<F, V>>> = proof_only([]),
 }
   // Every reference points to a record that was built earlier in this session.
   claim all_point_back(@entries)
   claim every _, reference in @shared_records {
     is_entry_before(reference, @entries, @entries.size)
   }
+  claim @origins.size == @entries.size
+  claim every name, reference in @shared_records { is_shared_as(name, reference, @origins) }
 
 // Points to a record. `index` is its position in `Session.records`, so it can serve as an id. The
 // two names keep a session from mistaking another's reference for one of its own.
@@ -123,6 +127,12 @@ pub fn Session.build<F, V, R, E>(
     request.overrides_are_met(@entries[result.reference.index].contents)
   }
 
+  // Each new record has just the fields that its rules give it, however deep its request is.
+  claim if succeeds {
+    identical(@origins[result.reference.index], :fresh(request))
+      and every position in old @size()..@size() { @follows_rules(position, old @size()) }
+  }
+
   // An unknown trait is refused.
   claim if (old self).lacks_a_trait(request) { fails :unknown_trait(_, _) }
 
@@ -135,12 +145,13 @@ pub fn Session.build<F, V, R, E>(
       and identical(result.record, @entries[result.reference.index].record)
   }
 
-  var plan = Plan<F, V> {}
-  reference = plan.add_record(self, request)
+  var plan = Plan<F, V> { origins: @origins }
+  reference = plan.add_record(self, request, proof_only(:fresh(request)))
   start = @entries.size
   for done, draft in plan.drafts {
     invariant @entries.size == start + done and identical(@entries[..start], old @entries)
     invariant every i in 0..done { @entries[start + i].reference == plan.drafts[i].reference }
+    invariant every i in 0..done { @entries[start + i].completes(plan.drafts[i]) }
     invariant if done == plan.drafts.size {
       request.overrides_are_met(@entries[reference.index].contents)
     }
@@ -156,6 +167,7 @@ pub fn Session.build<F, V, R, E>(
   // Nothing can fail from here on.
   for name, number in plan.counters { @counters[name] = number }
   for name, record in plan.shared_records { @shared_records[name] = record }
+  @origins = plan.origins
   Built {
     record: @entries[reference.index].record,
     reference,
@@ -193,6 +205,8 @@ fn finish<F: Key + Copy + Owned, V: Copy + Owned, R: Copy + Owned, E>(
   claim if succeeds and draft.only_fills_gaps() {
     every field, content in draft.contents { identical(result.contents.get(field), some(content)) }
   }
+
+  claim if succeeds and draft.only_fills_gaps() { result.completes(draft) }
 
   var contents = draft.contents
   for (field, step) in draft.steps {

@@ -13,6 +13,8 @@ type Plan<F: Key + Copy + Owned, V: Copy + Owned> {
   counters: Map<Text, Int> = Map(),
   // The shared records that are among the drafts.
   shared_records: Map<Text, Ref> = Map(),
+  // What asked for each of the session's records, and then for each draft.
+  origins: ProofOnly<List<Link<F, V>>>,
 }
 
 // A record that has all it needs apart from the user's functions.
@@ -30,8 +32,11 @@ fn Plan.add_record<F, V, R: Copy + Owned>(
   edit self,
   session: Session<F, V, R>,
   request: Request<F, V>,
+  origin: ProofOnly<Link<F, V>>,
 ) -> Ref fails Refusal<F> {
-  proved require @resolves(session)
+  proved require identical(session.request_of(origin), some(request))
+  proved require @resolves(session) and @follows_rules(session)
+  claim if succeeds { @follows_rules(session) }
   claim if succeeds {
     @resolves(session) and @extends(old self) and is_known(result, session, @drafts, @drafts.size)
   }
@@ -41,6 +46,7 @@ fn Plan.add_record<F, V, R: Copy + Owned>(
       and @drafts[@drafts.size - 1].reference == result
       and result.index == session.size() + @drafts.size - 1
       and result.factory == request.factory
+      and identical(@origins[result.index], origin)
   }
 
   claim if succeeds {
@@ -68,7 +74,12 @@ fn Plan.add_record<F, V, R: Copy + Owned>(
       winners.get(held) is some(won) and won.rule is :value(_) | :one(_) | :many(_)
     }
 
-    invariant @resolves(session) and @extends(old self)
+    invariant every seen in order[..done] {
+      winners.get(seen) is some(won)
+        and won.rule.is_planned(seen, contents, steps, @origins, session.size())
+    }
+
+    invariant @resolves(session) and @extends(old self) and @follows_rules(session)
     invariant every _, content in contents {
       every reference in content.references() {
         is_known(reference, session, @drafts, @drafts.size)
@@ -89,7 +100,10 @@ fn Plan.add_record<F, V, R: Copy + Owned>(
 
   index = session.size() + @drafts.size
   reference = Ref { session: session.name, factory: request.factory, index }
-  @drafts.push(Draft { reference, contents, steps })
+  draft = Draft { reference, contents, steps }
+  prove draft.follows_rules(session, origin, @origins)
+  @drafts.push(draft)
+  @origins = proof_only(@origins + [origin])
   reference
 }
 
@@ -100,15 +114,18 @@ fn Plan.follow<F, V, R: Copy + Owned>(
   hop: Hop<F>?,
   link: Link<F, V>,
 ) -> Ref fails Refusal<F> {
-  proved require @resolves(session)
+  proved require @resolves(session) and @follows_rules(session)
+  claim if succeeds { @follows_rules(session) }
   claim if succeeds {
     @resolves(session) and @extends(old self) and is_known(result, session, @drafts, @drafts.size)
   }
 
+  claim if succeeds { link.leads_to(result, @origins, session.size()) }
+
   depth = @trail.size
   if hop is some(next) { @enter(next) }
   reference = match link {
-    :fresh(request) => @add_record(session, request)
+    :fresh(request) => @add_record(session, request, proof_only(link))
     :shared(name) => @share(session, name)
     :existing(known) => if session.has(known) { known } else { fail :dangling_reference(known) }
   }
@@ -123,15 +140,23 @@ fn Plan.follow_all<F, V, R: Copy + Owned>(
   hop: Hop<F>?,
   links: [Link<F, V>],
 ) -> List<Ref> fails Refusal<F> {
-  proved require @resolves(session)
+  proved require @resolves(session) and @follows_rules(session)
+  claim if succeeds { @follows_rules(session) }
   claim if succeeds {
     @resolves(session)
       and @extends(old self)
       and every reference in result { is_known(reference, session, @drafts, @drafts.size) }
   }
 
+  claim if succeeds { all_lead_to(links, result, @origins, session.size()) }
+
   var references = List<Ref>()
-  for link in links { references.push(@follow(session, hop, link)) }
+  for done, link in links {
+    invariant @resolves(session) and @extends(old self) and @follows_rules(session)
+    invariant all_lead_to(links[..done], references, @origins, session.size())
+
+    references.push(@follow(session, hop, link))
+  }
 
   references
 }
@@ -139,15 +164,18 @@ fn Plan.follow_all<F, V, R: Copy + Owned>(
 // Returns the reference of a shared record, and plans the record if this is its first use.
 fn Plan.share<F, V, R: Copy + Owned>(edit self, session: Session<F, V, R>, name: Str) -> Ref
     fails Refusal<F> {
-  proved require @resolves(session)
+  proved require @resolves(session) and @follows_rules(session)
+  claim if succeeds { @follows_rules(session) }
   claim if succeeds {
     @resolves(session) and @extends(old self) and is_known(result, session, @drafts, @drafts.size)
   }
 
+  claim if succeeds { is_shared_as(name, result, @origins) }
+
   if (session.shared_record(name) else @shared_records.get(name)) is some(known) { return known }
   request = session.shared_requests.get(name) else fail :unknown_shared(name)
   @enter(:by_sharing(name))
-  reference = @add_record(session, request)
+  reference = @add_record(session, request, proof_only(:shared(name)))
   _ = @trail.pop()
   @shared_records[name] = reference
   reference

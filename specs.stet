@@ -33,39 +33,6 @@ spec fn all_point_back<F: Key + Copy + Owned, V: Copy + Owned, R: Copy + Owned>(
   }
 }
 
-// Whether a reference is that of one of the session's records, or of one of the first `end` drafts.
-spec fn is_known<F: Key + Copy + Owned, V: Copy + Owned, R: Copy + Owned>(
-  reference: Ref,
-  session: Session<F, V, R>,
-  drafts: [Draft<F, V>],
-  end: Int,
-) -> Bool {
-  at = reference.index - session.entries.size
-  if at < 0 {
-    session.entries[reference.index].reference == reference
-  } else {
-    at < end and at < drafts.size and drafts[at].reference == reference
-  }
-}
-
-// Whether all of a plan's references will resolve, once its drafts are added to the session.
-spec fn Plan.resolves<F, V, R: Copy + Owned>(self, session: Session<F, V, R>) -> Bool {
-  (every position, draft in @drafts {
-    every _, content in draft.contents {
-      every reference in content.references() { is_known(reference, session, @drafts, position) }
-    }
-  })
-    and every _, reference in @shared_records {
-      is_known(reference, session, @drafts, @drafts.size)
-    }
-}
-
-// Whether a plan has kept the drafts of an earlier one.
-spec fn Plan.extends(self, earlier: Plan<F, V>) -> Bool {
-  @drafts.size >= earlier.drafts.size
-    and every position, draft in earlier.drafts { @drafts[position].reference == draft.reference }
-}
-
 // Whether the rule at a position is the last in its list for that field.
 spec fn is_last_for_field<F: Key + Copy + Owned, V: Copy + Owned>(
   rules: [(F, Rule<F, V>)],
@@ -89,11 +56,6 @@ spec fn Request.overrides_are_met(self, contents: Map<F, Content<V>>) -> Bool {
   every position, (field, rule) in @overrides {
     if is_last_for_field(@overrides, position) { rule.is_met(field, contents) }
   }
-}
-
-// Whether a draft's steps leave alone the fields that it already has.
-spec fn Draft.only_fills_gaps(self) -> Bool {
-  every (field, _) in @steps { not @contents.has(field) }
 }
 
 // The rule that has to decide a field, or none if the record mustn't have that field.
@@ -142,4 +104,70 @@ spec fn comes_before<T: Exact>(items: [T], first: T, second: T) -> Bool {
   any later, item in items {
     identical(item, second) and any at in 0..later { identical(items[at], first) }
   }
+}
+
+// The request that a link's record is built from.
+spec fn Session.request_of(self, link: Link<F, V>) -> Request<F, V>? {
+  match link {
+    :fresh(request) => request
+    :shared(name) => @shared_requests.get(name)
+    :existing(_) => none
+  }
+}
+
+// Whether a record's factory and traits exist, and each field holds what its winning rule says.
+// `start` is how many records there were before the build.
+spec fn Session.follows_rules(self, position: Int, start: Int) -> Bool {
+  entry = @entries.get(position) else return false
+  origin = @origins.get(position) else return false
+  request = @request_of(origin) else return false
+  factory = @factories.get(request.factory) else return false
+  entry.reference.factory == request.factory
+    and factory.has_traits(request.traits)
+    and every field: F {
+      if factory.rule_for(request, field) is some(rule) {
+        entry.contents.get(field) is some(content)
+          and rule.allows(content, @origins[..position], start)
+      } else {
+        not entry.contents.has(field)
+      }
+    }
+}
+
+spec fn Rule.allows(self, content: Content<V>, origins: [Link<F, V>], start: Int) -> Bool {
+  match self {
+    :value(wanted) => content is :value(held) and identical(held, wanted)
+    :counter(_) | :derived(_, _) => content is :value(_)
+    :one(link) => content is :one(reference) and link.leads_to(reference, origins, start)
+    :many(links) => content is :many(references) and all_lead_to(links, references, origins, start)
+  }
+}
+
+// Whether a reference is one that a link asks for. A fresh record can't come before `start`.
+spec fn Link.leads_to(self, reference: Ref, origins: [Link<F, V>], start: Int) -> Bool {
+  match self {
+    :fresh(_) =>
+      start <= reference.index < origins.size and identical(origins[reference.index], self)
+    :shared(name) => is_shared_as(name, reference, origins)
+    :existing(known) => reference == known
+  }
+}
+
+spec fn all_lead_to<F: Key + Copy + Owned, V: Copy + Owned>(
+  links: [Link<F, V>],
+  references: [Ref],
+  origins: [Link<F, V>],
+  start: Int,
+) -> Bool {
+  references.size == links.size
+    and every at, link in links { link.leads_to(references[at], origins, start) }
+}
+
+// Whether a record was built to be the shared one of this name.
+spec fn is_shared_as<F: Key + Copy + Owned, V: Copy + Owned>(
+  name: Str,
+  reference: Ref,
+  origins: [Link<F, V>],
+) -> Bool {
+  reference.index < origins.size and origins[reference.index] is :shared(asked) and asked == name
 }
