@@ -133,6 +133,12 @@ pub fn Session.build<F, V, R, E>(
       and every position in old @size()..@size() { @follows_rules(position, old @size()) }
   }
 
+  // No spare record is built. Each one but the last is held by a field of a later one, and so by a
+  // rule that won.
+  claim if succeeds {
+    every position in old @size()..result.reference.index { is_associated(@entries, position) }
+  }
+
   // An unknown trait is refused.
   claim if (old self).lacks_a_trait(request) { fails :unknown_trait(_, _) }
 
@@ -147,6 +153,7 @@ pub fn Session.build<F, V, R, E>(
 
   var plan = Plan<F, V> { origins: @origins }
   reference = plan.add_record(self, request, proof_only(:fresh(request)))
+  prove every at in 0..plan.drafts.size - 1 { is_pointed_to(plan.drafts, at) }
   start = @entries.size
   for done, draft in plan.drafts {
     invariant @entries.size == start + done and identical(@entries[..start], old @entries)
@@ -163,6 +170,8 @@ pub fn Session.build<F, V, R, E>(
 
     @entries.push(entry)
   }
+
+  proof no_spare_is_stored(plan.drafts, @entries, start)
 
   // Nothing can fail from here on.
   for name, number in plan.counters { @counters[name] = number }

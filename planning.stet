@@ -55,6 +55,7 @@ fn Plan.add_record<F, V, R: Copy + Owned>(
       and request.overrides_are_met(draft.contents)
   }
 
+  claim if succeeds { @adds_no_spare(old self, [result]) }
   claim if session.lacks_a_trait(request) { fails :unknown_trait(_, _) }
 
   factory = session.factories.get(request.factory) else fail :unknown_factory(request.factory)
@@ -86,6 +87,13 @@ fn Plan.add_record<F, V, R: Copy + Owned>(
       }
     }
 
+    invariant every at in (old self).drafts.size..@drafts.size {
+      is_pointed_to(@drafts, at) or holds_reference(contents, @drafts[at].reference)
+    }
+
+    invariant every held, _ in contents { order[..done].has(held) }
+
+    prove not contents.has(field)
     winner = winners[field]
     hop = hop_of(factory.name, field, winner.source)
     match winner.rule {
@@ -121,6 +129,7 @@ fn Plan.follow<F, V, R: Copy + Owned>(
   }
 
   claim if succeeds { link.leads_to(result, @origins, session.size()) }
+  claim if succeeds { @adds_no_spare(old self, [result]) }
 
   depth = @trail.size
   if hop is some(next) { @enter(next) }
@@ -149,11 +158,13 @@ fn Plan.follow_all<F, V, R: Copy + Owned>(
   }
 
   claim if succeeds { all_lead_to(links, result, @origins, session.size()) }
+  claim if succeeds { @adds_no_spare(old self, result) }
 
   var references = List<Ref>()
   for done, link in links {
     invariant @resolves(session) and @extends(old self) and @follows_rules(session)
     invariant all_lead_to(links[..done], references, @origins, session.size())
+    invariant @adds_no_spare(old self, references)
 
     references.push(@follow(session, hop, link))
   }
@@ -171,6 +182,7 @@ fn Plan.share<F, V, R: Copy + Owned>(edit self, session: Session<F, V, R>, name:
   }
 
   claim if succeeds { is_shared_as(name, result, @origins) }
+  claim if succeeds { @adds_no_spare(old self, [result]) }
 
   if (session.shared_record(name) else @shared_records.get(name)) is some(known) { return known }
   request = session.shared_requests.get(name) else fail :unknown_shared(name)

@@ -171,3 +171,21 @@ spec fn is_shared_as<F: Key + Copy + Owned, V: Copy + Owned>(
 ) -> Bool {
   reference.index < origins.size and origins[reference.index] is :shared(asked) and asked == name
 }
+
+// Whether a later record points to the one at this position.
+spec fn is_associated<F: Key + Copy + Owned, V: Copy + Owned, R: Copy + Owned>(
+  entries: [Entry<F, V, R>],
+  position: Int,
+) -> Bool {
+  entry = entries.get(position) else return false
+  any later in position + 1..entries.size {
+    holds_reference(entries[later].contents, entry.reference)
+  }
+}
+
+spec fn holds_reference<F: Key + Copy + Owned, V: Copy + Owned>(
+  contents: Map<F, Content<V>>,
+  reference: Ref,
+) -> Bool {
+  any _, content in contents { content.references().has(reference) }
+}

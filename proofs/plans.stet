@@ -32,9 +32,7 @@ spec fn Plan.resolves<F, V, R: Copy + Owned>(self, session: Session<F, V, R>) ->
 
 // Whether a plan has kept the drafts of an earlier one.
 spec fn Plan.extends(self, earlier: Plan<F, V>) -> Bool {
-  @drafts.size >= earlier.drafts.size
-    and earlier.origins.is_prefix_of(@origins)
-    and every position, draft in earlier.drafts { @drafts[position].reference == draft.reference }
+  earlier.origins.is_prefix_of(@origins) and earlier.drafts.is_prefix_of(@drafts)
 }
 
 // Whether a draft's steps leave alone the fields that it already has.
@@ -47,6 +45,7 @@ spec fn Plan.follows_rules<F, V, R: Copy + Owned>(self, session: Session<F, V, R
   @origins.size == start + @drafts.size
     and session.origins.is_prefix_of(@origins)
     and (every name, reference in @shared_records { is_shared_as(name, reference, @origins) })
+    and (every at, draft in @drafts { draft.reference.index == start + at })
     and every at, draft in @drafts {
       draft.follows_rules(session, @origins[start + at], @origins[..start + at])
     }
@@ -103,4 +102,45 @@ spec fn Entry.completes(self, draft: Draft<F, V>) -> Bool {
     and every field, _ in @contents {
       draft.contents.has(field) or any (pending, _) in draft.steps { pending == field }
     }
+}
+
+// Whether each draft since an earlier plan is one of `roots`, or is pointed to by a later draft.
+spec fn Plan.adds_no_spare(self, earlier: Plan<F, V>, roots: [Ref]) -> Bool {
+  every at in earlier.drafts.size..@drafts.size {
+    roots.has(@drafts[at].reference) or is_pointed_to(@drafts, at)
+  }
+}
+
+spec fn is_pointed_to<F: Key + Copy + Owned, V: Copy + Owned>(
+  drafts: [Draft<F, V>],
+  at: Int,
+) -> Bool {
+  draft = drafts.get(at) else return false
+  any later in at + 1..drafts.size { holds_reference(drafts[later].contents, draft.reference) }
+}
+
+proof fn no_spare_is_stored<F: Key + Copy + Owned, V: Copy + Owned, R: Copy + Owned>(
+  drafts: [Draft<F, V>],
+  entries: [Entry<F, V, R>],
+  start: Int,
+) {
+  require start >= 0, entries.size == start + drafts.size
+  require every at in 0..drafts.size - 1 { is_pointed_to(drafts, at) }
+  require every i, draft in drafts {
+    entries[start + i].reference == draft.reference and entries[start + i].completes(draft)
+  }
+
+  claim every position in start..entries.size - 1 { is_associated(entries, position) }
+
+  prove every position in start..entries.size - 1 { is_associated(entries, position) } by {
+    at = position - start
+    prove is_pointed_to(drafts, at)
+    prove every later in at + 1..drafts.size {
+      if holds_reference(drafts[later].contents, drafts[at].reference) {
+        is_associated(entries, position)
+      }
+    } by {
+      prove holds_reference(entries[start + later].contents, drafts[at].reference)
+    }
+  }
 }
