@@ -43,6 +43,8 @@ type Entry<F: Key + Copy + Owned, V: Copy + Owned, R: Copy + Owned> {
   reference: Ref,
   contents: Map<F, Content<V>>,
   record: R,
+  // The fields that `derive` was asked for, in order.
+  steps: ProofOnly<List<(F, Step<F>)>>,
 }
 
 // What one request made.
@@ -133,6 +135,13 @@ pub fn Session.build<F, V, R, E>(
       and every position in old @size()..@size() { @follows_rules(position, old @size()) }
   }
 
+  // Derived fields, and your record itself, are made from final values.
+  claim if succeeds {
+    every position in old @size()..@size() {
+      @entries[position].was_made_by(derive, assemble, @entries[..position])
+    }
+  }
+
   // No spare record is built. Each one but the last is held by a field of a later one, and so by a
   // rule that won.
   claim if succeeds {
@@ -159,6 +168,10 @@ pub fn Session.build<F, V, R, E>(
     invariant @entries.size == start + done and identical(@entries[..start], old @entries)
     invariant every i in 0..done { @entries[start + i].reference == plan.drafts[i].reference }
     invariant every i in 0..done { @entries[start + i].completes(plan.drafts[i]) }
+    invariant every position in start..@entries.size {
+      @entries[position].was_made_by(derive, assemble, @entries[..position])
+    }
+
     invariant if done == plan.drafts.size {
       request.overrides_are_met(@entries[reference.index].contents)
     }
@@ -177,6 +190,7 @@ pub fn Session.build<F, V, R, E>(
   for name, number in plan.counters { @counters[name] = number }
   for name, record in plan.shared_records { @shared_records[name] = record }
   @origins = plan.origins
+  proof rules_are_kept(plan, old self, self)
   Built {
     record: @entries[reference.index].record,
     reference,
@@ -217,20 +231,52 @@ fn finish<F: Key + Copy + Owned, V: Copy + Owned, R: Copy + Owned, E>(
 
   claim if succeeds and draft.only_fills_gaps() { result.completes(draft) }
 
+  claim if succeeds and draft.only_fills_gaps() { result.was_made_by(derive, assemble, earlier) }
+
   var contents = draft.contents
-  for (field, step) in draft.steps {
+  for done, (field, step) in draft.steps {
+    invariant every held, _ in contents {
+      draft.contents.has(held) or any at in 0..done { draft.steps[at].0 == held }
+    }
+
+    invariant if draft.only_fills_gaps() {
+      every at in 0..done {
+        draft.steps[at].1.gave(draft.steps[at].0, contents, derive, earlier)
+      }
+    }
+
+    prove if draft.only_fills_gaps() { not contents.has(field) }
     value = match step {
       :counter(name, number) => derive(:counter(name, number))
       :derived(formula, dependencies) => {
         // A formula sees only what it declared, or its answer could depend on the order of fields.
         inputs = Map.of(dependencies, input => (input, contents[input]))
+        prove are_inputs(inputs, dependencies, contents)
         derive(:derived(formula, Fields { contents: inputs, earlier }))
       }
     }
 
+    spec before = contents
+    spec answer = value
+    prove step.gives(value, before, derive, earlier)
     contents[field] = :value(value)
+    prove if draft.only_fills_gaps() {
+      every at in 0..done + 1 {
+        draft.steps[at].1.gave(draft.steps[at].0, contents, derive, earlier)
+      }
+    } by {
+      prove keeps_fields(before, contents)
+      still_gives(step, answer, before, contents, derive, earlier)
+      prove every at in 0..done {
+        draft.steps[at].1.gave(draft.steps[at].0, contents, derive, earlier)
+      } by {
+        if before.get(draft.steps[at].0) is some(:value(held)) {
+          still_gives(draft.steps[at].1, held, before, contents, derive, earlier)
+        }
+      }
+    }
   }
 
   record = assemble(draft.reference.factory, Fields { contents, earlier })
-  Entry { reference: draft.reference, contents, record }
+  Entry { reference: draft.reference, contents, record, steps: proof_only(draft.steps) }
 }

@@ -77,7 +77,7 @@ fn Plan.add_record<F, V, R: Copy + Owned>(
 
     invariant every seen in order[..done] {
       winners.get(seen) is some(won)
-        and won.rule.is_planned(seen, contents, steps, @origins, session.size())
+        and won.rule.is_followed(seen, contents, steps, @origins, session.size())
     }
 
     invariant @resolves(session) and @extends(old self) and @follows_rules(session)
@@ -92,8 +92,10 @@ fn Plan.add_record<F, V, R: Copy + Owned>(
     }
 
     invariant every held, _ in contents { order[..done].has(held) }
+    invariant every (pending, _) in steps { order[..done].has(pending) }
+    invariant steps.all_distinct(it => it.0)
 
-    prove not contents.has(field)
+    prove not contents.has(field) and every (pending, _) in steps { pending != field }
     winner = winners[field]
     hop = hop_of(factory.name, field, winner.source)
     match winner.rule {

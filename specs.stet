@@ -120,26 +120,57 @@ spec fn Session.request_of(self, link: Link<F, V>) -> Request<F, V>? {
 spec fn Session.follows_rules(self, position: Int, start: Int) -> Bool {
   entry = @entries.get(position) else return false
   origin = @origins.get(position) else return false
-  request = @request_of(origin) else return false
-  factory = @factories.get(request.factory) else return false
-  entry.reference.factory == request.factory
-    and factory.has_traits(request.traits)
-    and every field: F {
-      if factory.rule_for(request, field) is some(rule) {
-        entry.contents.get(field) is some(content)
-          and rule.allows(content, @origins[..position], start)
-      } else {
-        not entry.contents.has(field)
-      }
-    }
+  @asks_for(
+    origin,
+    entry.reference.factory,
+    entry.contents,
+    entry.steps,
+    @origins[..position],
+    start,
+  )
 }
 
-spec fn Rule.allows(self, content: Content<V>, origins: [Link<F, V>], start: Int) -> Bool {
+spec fn Session.asks_for(
+  self,
+  origin: Link<F, V>,
+  name: Str,
+  contents: Map<F, Content<V>>,
+  steps: [(F, Step<F>)],
+  earlier: [Link<F, V>],
+  start: Int,
+) -> Bool {
+  request = @request_of(origin) else return false
+  factory = @factories.get(request.factory) else return false
+  name == request.factory and factory.has_traits(request.traits) and every field: F {
+    if factory.rule_for(request, field) is some(rule) {
+      rule.is_followed(field, contents, steps, earlier, start)
+    } else {
+      not contents.has(field) and every (asked, _) in steps { asked != field }
+    }
+  }
+}
+
+// Whether a field holds what its rule says, or has the step that asks `derive` for that.
+spec fn Rule.is_followed(
+  self,
+  field: F,
+  contents: Map<F, Content<V>>,
+  steps: [(F, Step<F>)],
+  origins: [Link<F, V>],
+  start: Int,
+) -> Bool {
+  content = contents.get(field)
   match self {
-    :value(wanted) => content is :value(held) and identical(held, wanted)
-    :counter(_) | :derived(_, _) => content is :value(_)
-    :one(link) => content is :one(reference) and link.leads_to(reference, origins, start)
-    :many(links) => content is :many(references) and all_lead_to(links, references, origins, start)
+    :value(wanted) => content is some(:value(held)) and identical(held, wanted)
+    :counter(name) => any (asked, step) in steps {
+      asked == field and step is :counter(drawn, _) and drawn == name
+    }
+    :derived(formula, dependencies) => any (asked, step) in steps {
+      asked == field and identical(step, :derived(formula, dependencies))
+    }
+    :one(link) => content is some(:one(reference)) and link.leads_to(reference, origins, start)
+    :many(links) =>
+      content is some(:many(references)) and all_lead_to(links, references, origins, start)
   }
 }
 
@@ -188,4 +219,59 @@ spec fn holds_reference<F: Key + Copy + Owned, V: Copy + Owned>(
   reference: Ref,
 ) -> Bool {
   any _, content in contents { content.references().has(reference) }
+}
+
+// Whether the user's functions, given an entry's final fields, return just what it holds.
+spec fn Entry.was_made_by<F, V, R, E>(
+  self,
+  derive: fn(Question<F, V, R>) -> V fails E,
+  assemble: fn(Str, Fields<F, V, R>) -> R fails E,
+  earlier: [Entry<F, V, R>],
+) -> Bool {
+  (every (field, step) in @steps { step.gave(field, @contents, derive, earlier) })
+    and assemble(@reference.factory, Fields { contents: @contents, earlier }) returns record
+    and identical(record, @record)
+}
+
+// Whether a field holds what `derive` makes of a step's number, or of its dependencies in
+// `contents`.
+spec fn Step.gave<F, V: Copy + Owned, R: Copy + Owned, E>(
+  self,
+  field: F,
+  contents: Map<F, Content<V>>,
+  derive: fn(Question<F, V, R>) -> V fails E,
+  earlier: [Entry<F, V, R>],
+) -> Bool {
+  contents.get(field) is some(:value(held)) and @gives(held, contents, derive, earlier)
+}
+
+spec fn Step.gives<F, V: Copy + Owned, R: Copy + Owned, E>(
+  self,
+  held: V,
+  contents: Map<F, Content<V>>,
+  derive: fn(Question<F, V, R>) -> V fails E,
+  earlier: [Entry<F, V, R>],
+) -> Bool {
+  opaque
+
+  match self {
+    :counter(name, number) =>
+      derive(:counter(name, number)) returns value and identical(value, held)
+    :derived(formula, dependencies) => any inputs: Map<F, Content<V>> {
+      are_inputs(inputs, dependencies, contents)
+        and derive(:derived(formula, Fields { contents: inputs, earlier })) returns value
+        and identical(value, held)
+    }
+  }
+}
+
+// Whether `inputs` has each dependency as it is in `contents`, and no other field.
+spec fn are_inputs<F: Key + Copy + Owned, V: Copy + Owned>(
+  inputs: Map<F, Content<V>>,
+  dependencies: [F],
+  contents: Map<F, Content<V>>,
+) -> Bool {
+  (every field in dependencies { inputs.has(field) }) and every field, content in inputs {
+    dependencies.has(field) and identical(contents.get(field), some(content))
+  }
 }

@@ -35,9 +35,9 @@ spec fn Plan.extends(self, earlier: Plan<F, V>) -> Bool {
   earlier.origins.is_prefix_of(@origins) and earlier.drafts.is_prefix_of(@drafts)
 }
 
-// Whether a draft's steps leave alone the fields that it already has.
+// Whether a draft's steps each set a different field, which it doesn't have yet.
 spec fn Draft.only_fills_gaps(self) -> Bool {
-  every (field, _) in @steps { not @contents.has(field) }
+  @steps.all_distinct(it => it.0) and every (field, _) in @steps { not @contents.has(field) }
 }
 
 spec fn Plan.follows_rules<F, V, R: Copy + Owned>(self, session: Session<F, V, R>) -> Bool {
@@ -60,44 +60,16 @@ spec fn Draft.follows_rules<F, V, R: Copy + Owned>(
 ) -> Bool {
   opaque
 
-  request = session.request_of(origin) else return false
-  factory = session.factories.get(request.factory) else return false
-  @reference.factory == request.factory
-    and factory.has_traits(request.traits)
-    and @only_fills_gaps()
-    and every field: F {
-      if factory.rule_for(request, field) is some(rule) {
-        rule.is_planned(field, @contents, @steps, earlier, session.entries.size)
-      } else {
-        not @contents.has(field) and every (pending, _) in @steps { pending != field }
-      }
-    }
-}
-
-// Whether a field either holds what its rule says, or has the step that will compute it.
-spec fn Rule.is_planned(
-  self,
-  field: F,
-  contents: Map<F, Content<V>>,
-  steps: [(F, Step<F>)],
-  origins: [Link<F, V>],
-  start: Int,
-) -> Bool {
-  match self {
-    :counter(name) => any (pending, step) in steps {
-      pending == field and step is :counter(drawn, _) and drawn == name
-    }
-    :derived(formula, dependencies) => any (pending, step) in steps {
-      pending == field and identical(step, :derived(formula, dependencies))
-    }
-    :value(_) | :one(_) | :many(_) =>
-      contents.get(field) is some(content) and @allows(content, origins, start)
-  }
+  @only_fills_gaps()
+    and session.asks_for(
+      origin, @reference.factory, @contents, @steps, earlier, session.entries.size,
+    )
 }
 
 // Whether an entry has a draft's fields, a value for each of its steps, and nothing else.
 spec fn Entry.completes(self, draft: Draft<F, V>) -> Bool {
-  (every field, content in draft.contents { identical(@contents.get(field), some(content)) })
+  identical(@steps, draft.steps)
+    and (every field, content in draft.contents { identical(@contents.get(field), some(content)) })
     and (every (field, _) in draft.steps { @contents.get(field) is some(:value(_)) })
     and every field, _ in @contents {
       draft.contents.has(field) or any (pending, _) in draft.steps { pending == field }
@@ -142,5 +114,55 @@ proof fn no_spare_is_stored<F: Key + Copy + Owned, V: Copy + Owned, R: Copy + Ow
     } by {
       prove holds_reference(entries[start + later].contents, drafts[at].reference)
     }
+  }
+}
+
+spec fn keeps_fields<F: Key + Copy + Owned, V: Copy + Owned>(
+  before: Map<F, Content<V>>,
+  after: Map<F, Content<V>>,
+) -> Bool {
+  every field, content in before { identical(after.get(field), some(content)) }
+}
+
+// Adding fields doesn't change what a step gives.
+proof fn still_gives<F: Key + Copy + Owned, V: Copy + Owned, R: Copy + Owned, E>(
+  step: Step<F>,
+  held: V,
+  before: Map<F, Content<V>>,
+  after: Map<F, Content<V>>,
+  derive: fn(Question<F, V, R>) -> V fails E,
+  earlier: [Entry<F, V, R>],
+) {
+  require keeps_fields(before, after), step.gives(held, before, derive, earlier)
+  claim step.gives(held, after, derive, earlier)
+
+  if step is :derived(_, dependencies) {
+    prove every inputs: Map<F, Content<V>> {
+      if are_inputs(inputs, dependencies, before) { are_inputs(inputs, dependencies, after) }
+    }
+  }
+}
+
+proof fn rules_are_kept<F: Key + Copy + Owned, V: Copy + Owned, R: Copy + Owned>(
+  plan: Plan<F, V>,
+  before: Session<F, V, R>,
+  after: Session<F, V, R>,
+) {
+  spec start = before.entries.size
+
+  require plan.follows_rules(before), identical(after.origins, plan.origins)
+  require identical(after.factories, before.factories),
+    identical(after.shared_requests, before.shared_requests)
+  require every i, draft in plan.drafts {
+    after.entries[start + i].reference == draft.reference
+      and after.entries[start + i].completes(draft)
+  }
+
+  claim every position in start..after.entries.size { after.follows_rules(position, start) }
+
+  prove every position in start..after.entries.size { after.follows_rules(position, start) } by {
+    draft = plan.drafts[position - start]
+    prove draft.follows_rules(before, plan.origins[position], plan.origins[..position])
+    prove after.entries[position].completes(draft)
   }
 }

@@ -1,5 +1,5 @@
 import factories { Factory, Request, Rule, Trait }
-import ./world { Field, World, assemble, make, world_of }
+import ./world { Field, World, assemble, derive, make, world_of }
 
 fn item_rules() -> List<(Field, Rule<Field, Int>)> {
   [
@@ -83,4 +83,16 @@ test "a cycle is refused, unless an override breaks it" {
   expect make(edit world, request) fails :derivation_cycle("item", [:total, :price])
   expect world.size() == 0 and world.counter("items") == 0
   expect make(edit world, Request { ..request, overrides: [(:total, :value(4))] }).value(:tax) == 8
+}
+
+// The proof of this leaves out a `derive` that has effects.
+test "a formula is run once, so its dependents see what's stored even if it's random" (price: u8) {
+  var world = shop()
+  request = Request<Field, Int> { factory: "item", overrides: [(:price, :value(price))] }
+  item = world.build(request, question => {
+    if question is :derived("sum", _) { derive(question) } else { Random.below(1_000_000) }
+  }, assemble).record
+
+  inputs = [Field.price, :tax, :id].map(field => item.value(field) else panic("it has a default"))
+  expect item.value(:total) == inputs.sum()
 }
