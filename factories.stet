@@ -27,6 +27,12 @@ pub type Session<F: Key + Copy + Owned, V: Copy + Owned, R: Copy + Owned> {
   }
   claim @origins.size == @entries.size
   claim every name, reference in @shared_records { is_shared_as(name, reference, @origins) }
+  // A shared record is built once: any that was built for a name is the session's one of that name.
+  claim every position, origin in @origins {
+    if origin is :shared(name) {
+      @shared_records.get(name) is some(reference) and reference.index == position
+    }
+  }
 
 // Points to a record. `index` is its position in `Session.records`, so it can serve as an id. The
 // two names keep a session from mistaking another's reference for one of its own.
@@ -187,8 +193,8 @@ pub fn Session.build<F, V, R, E>(
   proof no_spare_is_stored(plan.drafts, @entries, start)
 
   // Nothing can fail from here on.
-  for name, number in plan.counters { @counters[name] = number }
-  for name, record in plan.shared_records { @shared_records[name] = record }
+  put_all(edit @counters, plan.counters)
+  put_all(edit @shared_records, plan.shared_records)
   @origins = plan.origins
   proof rules_are_kept(plan, old self, self)
   Built {
@@ -279,4 +285,12 @@ fn finish<F: Key + Copy + Owned, V: Copy + Owned, R: Copy + Owned, E>(
 
   record = assemble(draft.reference.factory, Fields { contents, earlier })
   Entry { reference: draft.reference, contents, record, steps: proof_only(draft.steps) }
+}
+
+fn put_all<T: Copy + Owned>(edit map: Map<Text, T>, changes: Map<Text, T>) {
+  claim every name: Text {
+    identical(map.get(name), changes.get(name) else (old map).get(name))
+  }
+
+  for name, value in changes { map[name] = value }
 }

@@ -35,10 +35,15 @@ fn Plan.add_record<F, V, R: Copy + Owned>(
   origin: ProofOnly<Link<F, V>>,
 ) -> Ref fails Refusal<F> {
   proved require identical(session.request_of(origin), some(request))
-  proved require @resolves(session) and @follows_rules(session)
-  claim if succeeds { @follows_rules(session) }
+  proved require @is_sound(session)
+
+  // If this record is a shared one, the caller has yet to note that.
   claim if succeeds {
-    @resolves(session) and @extends(old self) and is_known(result, session, @drafts, @drafts.size)
+    @resolves(session) and @follows_rules(session) and @shares_once(session, result.index)
+  }
+
+  claim if succeeds {
+    @extends(old self) and is_known(result, session, @drafts, @drafts.size)
   }
 
   claim if succeeds {
@@ -80,7 +85,7 @@ fn Plan.add_record<F, V, R: Copy + Owned>(
         and won.rule.is_followed(seen, contents, steps, @origins, session.size())
     }
 
-    invariant @resolves(session) and @extends(old self) and @follows_rules(session)
+    invariant @is_sound(session) and @extends(old self)
     invariant every _, content in contents {
       every reference in content.references() {
         is_known(reference, session, @drafts, @drafts.size)
@@ -124,10 +129,10 @@ fn Plan.follow<F, V, R: Copy + Owned>(
   hop: Hop<F>?,
   link: Link<F, V>,
 ) -> Ref fails Refusal<F> {
-  proved require @resolves(session) and @follows_rules(session)
-  claim if succeeds { @follows_rules(session) }
+  proved require @is_sound(session) and hop is not some(:by_sharing(_))
+  claim if succeeds { @is_sound(session) }
   claim if succeeds {
-    @resolves(session) and @extends(old self) and is_known(result, session, @drafts, @drafts.size)
+    @extends(old self) and is_known(result, session, @drafts, @drafts.size)
   }
 
   claim if succeeds { link.leads_to(result, @origins, session.size()) }
@@ -151,11 +156,10 @@ fn Plan.follow_all<F, V, R: Copy + Owned>(
   hop: Hop<F>?,
   links: [Link<F, V>],
 ) -> List<Ref> fails Refusal<F> {
-  proved require @resolves(session) and @follows_rules(session)
-  claim if succeeds { @follows_rules(session) }
+  proved require @is_sound(session) and hop is not some(:by_sharing(_))
+  claim if succeeds { @is_sound(session) }
   claim if succeeds {
-    @resolves(session)
-      and @extends(old self)
+    @extends(old self)
       and every reference in result { is_known(reference, session, @drafts, @drafts.size) }
   }
 
@@ -164,7 +168,7 @@ fn Plan.follow_all<F, V, R: Copy + Owned>(
 
   var references = List<Ref>()
   for done, link in links {
-    invariant @resolves(session) and @extends(old self) and @follows_rules(session)
+    invariant @is_sound(session) and @extends(old self)
     invariant all_lead_to(links[..done], references, @origins, session.size())
     invariant @adds_no_spare(old self, references)
 
@@ -177,10 +181,10 @@ fn Plan.follow_all<F, V, R: Copy + Owned>(
 // Returns the reference of a shared record, and plans the record if this is its first use.
 fn Plan.share<F, V, R: Copy + Owned>(edit self, session: Session<F, V, R>, name: Str) -> Ref
     fails Refusal<F> {
-  proved require @resolves(session) and @follows_rules(session)
-  claim if succeeds { @follows_rules(session) }
+  proved require @is_sound(session)
+  claim if succeeds { @is_sound(session) }
   claim if succeeds {
-    @resolves(session) and @extends(old self) and is_known(result, session, @drafts, @drafts.size)
+    @extends(old self) and is_known(result, session, @drafts, @drafts.size)
   }
 
   claim if succeeds { is_shared_as(name, result, @origins) }

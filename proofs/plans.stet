@@ -3,6 +3,23 @@
 
 part of factories
 
+spec fn Plan.is_sound<F, V, R: Copy + Owned>(self, session: Session<F, V, R>) -> Bool {
+  @resolves(session) and @follows_rules(session) and @shares_once(session, @origins.size)
+}
+
+// Whether each shared record before `end` has been noted as the one of its name, and none that's
+// still being planned has.
+spec fn Plan.shares_once<F, V, R: Copy + Owned>(self, session: Session<F, V, R>, end: Int) -> Bool {
+  (every name, _ in @shared_records {
+    not session.shared_records.has(name) and not @trail.has(:by_sharing(name))
+  })
+    and every position, origin in @origins {
+      if session.entries.size <= position < end and origin is :shared(name) {
+        @shared_records.get(name) is some(reference) and reference.index == position
+      }
+    }
+}
+
 // Whether a reference is that of one of the session's records, or of one of the first `end` drafts.
 spec fn is_known<F: Key + Copy + Owned, V: Copy + Owned, R: Copy + Owned>(
   reference: Ref,
@@ -30,9 +47,11 @@ spec fn Plan.resolves<F, V, R: Copy + Owned>(self, session: Session<F, V, R>) ->
     }
 }
 
-// Whether a plan has kept the drafts of an earlier one.
+// Whether a plan has kept the drafts of an earlier one, and is back at the same record.
 spec fn Plan.extends(self, earlier: Plan<F, V>) -> Bool {
-  earlier.origins.is_prefix_of(@origins) and earlier.drafts.is_prefix_of(@drafts)
+  earlier.origins.is_prefix_of(@origins)
+    and identical(@trail, earlier.trail)
+    and earlier.drafts.is_prefix_of(@drafts)
 }
 
 // Whether a draft's steps each set a different field, which it doesn't have yet.
