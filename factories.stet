@@ -7,7 +7,7 @@ pub module
 
 import graph
 
-part definitions, fields, planning, refusals, specs, proofs/plans
+part definitions, fields, planning, refusals, specs, proofs/batches, proofs/plans
 
 // The records that have been built so far, and the catalog that they're built from.
 pub type Session<F: Key + Copy + Owned, V: Copy + Owned, R: Copy + Owned> {
@@ -135,18 +135,14 @@ pub fn Session.build<F, V, R, E>(
     request.overrides_are_met(@entries[result.reference.index].contents)
   }
 
-  // Each new record has just the fields that its rules give it, however deep its request is.
+  // Each new record has just the fields that its winning rules give it, however deep its request
+  // is.
   claim if succeeds {
-    identical(@origins[result.reference.index], :fresh(request))
-      and every position in old @size()..@size() { @follows_rules(position, old @size()) }
+    @answers(request, result) and @follows_rules_from(old @size())
   }
 
   // Derived fields, and your record itself, are made from final values.
-  claim if succeeds {
-    every position in old @size()..@size() {
-      @entries[position].was_made_by(derive, assemble, @entries[..position])
-    }
-  }
+  claim if succeeds { @uses_final_values_from(old @size(), derive, assemble) }
 
   // No spare record is built. Each one but the last is held by a field of a later one, and so by a
   // rule that won.
@@ -158,7 +154,7 @@ pub fn Session.build<F, V, R, E>(
   claim if (old self).lacks_a_trait(request) { fails :unknown_trait(_, _) }
 
   // A build only adds records, and the last of them is the one that was asked for.
-  claim identical(@entries[..old @entries.size], old @entries)
+  claim @continues(old self)
   claim if succeeds {
     @has(result.reference)
       and result.reference.factory == request.factory
@@ -212,8 +208,41 @@ pub fn build_all<F: Key + Copy + Owned, V: Copy + Owned, R: Copy + Owned, E>(
   derive: fn(Question<F, V, R>) -> V fails E,
   assemble: fn(Str, Fields<F, V, R>) -> R fails E,
 ) -> Batch<F, V, R> fails Refusal<F> | E {
+  spec start = (old session).size()
+
+  // There's one result for each request, in order.
+  claim if succeeds { result.session.answers_all(requests, result.built, start) }
+
+  // The rest is what `build` claims.
+  claim if succeeds { result.session.continues(old session) }
+  claim if succeeds { result.session.follows_rules_from(start) }
+  claim if succeeds {
+    result.session.uses_final_values_from(start, derive, assemble)
+  }
+
+  claim if succeeds { result.session.has_no_spare_from(start, result.built) }
+  claim if any request in requests { (old session).lacks_a_trait(request) } { fails }
+
+  spec first = session
   var updated = session, built = List<Built<R>>()
-  for request in requests { built.push(updated.build(request, derive, assemble)) }
+  for done, request in requests {
+    invariant updated.continues(first) and updated.answers_all(requests[..done], built, start)
+    invariant updated.follows_rules_from(start) and updated.has_no_spare_from(start, built)
+    invariant updated.uses_final_values_from(start, derive, assemble)
+    invariant every at in 0..done { not first.lacks_a_trait(requests[at]) }
+
+    spec before = updated
+    next = updated.build(request, derive, assemble)
+    proof {
+      answers_add_up(before, updated, requests[..done], request, built, next, start)
+      rules_add_up(before, updated, start)
+      no_spares_add_up(before, updated, built, next, start)
+      final_values_add_up(before, updated, start, derive, assemble)
+    }
+
+    built.push(next)
+  }
+
   Batch { built, session: updated }
 }
 

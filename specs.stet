@@ -275,3 +275,59 @@ spec fn are_inputs<F: Key + Copy + Owned, V: Copy + Owned>(
     dependencies.has(field) and identical(contents.get(field), some(content))
   }
 }
+
+spec fn Session.follows_rules_from(self, start: Int) -> Bool {
+  every position in start..@entries.size { @follows_rules(position, start) }
+}
+
+spec fn Session.uses_final_values_from<F, V, R, E>(
+  self,
+  start: Int,
+  derive: fn(Question<F, V, R>) -> V fails E,
+  assemble: fn(Str, Fields<F, V, R>) -> R fails E,
+) -> Bool {
+  every position, entry in @entries {
+    if position >= start { entry.was_made_by(derive, assemble, @entries[..position]) }
+  }
+}
+
+// Whether a session has the name, the catalog and all the records of an earlier one.
+spec fn Session.continues(self, earlier: Session<F, V, R>) -> Bool {
+  @name == earlier.name
+    and identical(@factories, earlier.factories)
+    and identical(@shared_requests, earlier.shared_requests)
+    and earlier.entries.is_prefix_of(@entries)
+    and earlier.origins.is_prefix_of(@origins)
+}
+
+// Whether a result is a record of this session that was built for a request.
+spec fn Session.answers(self, request: Request<F, V>, built: Built<R>) -> Bool {
+  @has(built.reference)
+    and identical(@entries[built.reference.index].record, built.record)
+    and @origins.get(built.reference.index) is some(:fresh(asked))
+    and identical(asked, request)
+}
+
+spec fn Session.answers_all(
+  self,
+  requests: [Request<F, V>],
+  built: [Built<R>],
+  start: Int,
+) -> Bool {
+  opaque
+
+  built.size == requests.size
+    and (every at, request in requests {
+      @answers(request, built[at]) and built[at].reference.index >= start
+    })
+    and every at in 1..built.size { built[at - 1].reference.index < built[at].reference.index }
+}
+
+// Whether each record from `start` on is one that was asked for, or is held by a later one.
+spec fn Session.has_no_spare_from(self, start: Int, built: [Built<R>]) -> Bool {
+  opaque
+
+  every position in start..@entries.size {
+    is_associated(@entries, position) or any asked in built { asked.reference.index == position }
+  }
+}
