@@ -7,7 +7,7 @@ pub module
 
 import graph
 
-part definitions, fields, planning, refusals, specs, proofs/batches, proofs/plans
+part definitions, fields, planning, refusals, specs, proofs/batches, proofs/numbers, proofs/plans
 
 // The records that have been built so far, and the catalog that they're built from.
 pub type Session<F: Key + Copy + Owned, V: Copy + Owned, R: Copy + Owned> {
@@ -33,6 +33,8 @@ pub type Session<F: Key + Copy + Owned, V: Copy + Owned, R: Copy + Owned> {
       @shared_records.get(name) is some(reference) and reference.index == position
     }
   }
+  // A counter never gives the same number twice, since it's never behind one that it has given.
+  claim numbers_are_unique(@entries, @counters)
 
 // Points to a record. `index` is its position in `Session.records`, so it can serve as an id. The
 // two names keep a session from mistaking another's reference for one of its own.
@@ -190,6 +192,7 @@ pub fn Session.build<F, V, R, E>(
 
   // Nothing can fail from here on.
   put_all(edit @counters, plan.counters)
+  proof numbers_stay_unique(plan, old self, @entries, @counters)
   put_all(edit @shared_records, plan.shared_records)
   @origins = plan.origins
   proof rules_are_kept(plan, old self, self)

@@ -61,6 +61,10 @@ fn Plan.add_record<F, V, R: Copy + Owned>(
   }
 
   claim if succeeds { @adds_no_spare(old self, [result]) }
+  claim if succeeds {
+    @numbers_are_new(session) and @counts_on_from(old self, session)
+  }
+
   claim if session.lacks_a_trait(request) { fails :unknown_trait(_, _) }
 
   factory = session.factories.get(request.factory) else fail :unknown_factory(request.factory)
@@ -99,6 +103,7 @@ fn Plan.add_record<F, V, R: Copy + Owned>(
     invariant every held, _ in contents { order[..done].has(held) }
     invariant every (pending, _) in steps { order[..done].has(pending) }
     invariant steps.all_distinct(it => it.0)
+    invariant @counts_on_from(old self, session) and @reserves(steps, old self, session)
 
     prove not contents.has(field) and every (pending, _) in steps { pending != field }
     winner = winners[field]
@@ -130,7 +135,7 @@ fn Plan.follow<F, V, R: Copy + Owned>(
   link: Link<F, V>,
 ) -> Ref fails Refusal<F> {
   proved require @is_sound(session) and hop is not some(:by_sharing(_))
-  claim if succeeds { @is_sound(session) }
+  claim if succeeds { @is_sound(session) and @counts_on_from(old self, session) }
   claim if succeeds {
     @extends(old self) and is_known(result, session, @drafts, @drafts.size)
   }
@@ -157,7 +162,7 @@ fn Plan.follow_all<F, V, R: Copy + Owned>(
   links: [Link<F, V>],
 ) -> List<Ref> fails Refusal<F> {
   proved require @is_sound(session) and hop is not some(:by_sharing(_))
-  claim if succeeds { @is_sound(session) }
+  claim if succeeds { @is_sound(session) and @counts_on_from(old self, session) }
   claim if succeeds {
     @extends(old self)
       and every reference in result { is_known(reference, session, @drafts, @drafts.size) }
@@ -170,7 +175,7 @@ fn Plan.follow_all<F, V, R: Copy + Owned>(
   for done, link in links {
     invariant @is_sound(session) and @extends(old self)
     invariant all_lead_to(links[..done], references, @origins, session.size())
-    invariant @adds_no_spare(old self, references)
+    invariant @adds_no_spare(old self, references) and @counts_on_from(old self, session)
 
     references.push(@follow(session, hop, link))
   }
@@ -182,7 +187,7 @@ fn Plan.follow_all<F, V, R: Copy + Owned>(
 fn Plan.share<F, V, R: Copy + Owned>(edit self, session: Session<F, V, R>, name: Str) -> Ref
     fails Refusal<F> {
   proved require @is_sound(session)
-  claim if succeeds { @is_sound(session) }
+  claim if succeeds { @is_sound(session) and @counts_on_from(old self, session) }
   claim if succeeds {
     @extends(old self) and is_known(result, session, @drafts, @drafts.size)
   }

@@ -331,3 +331,40 @@ spec fn Session.has_no_spare_from(self, start: Int, built: [Built<R>]) -> Bool {
     is_associated(@entries, position) or any asked in built { asked.reference.index == position }
   }
 }
+
+// Whether no two steps of these entries have the same number from the same counter, and none has a
+// number that its counter has yet to reach.
+spec fn numbers_are_unique<F: Key + Copy + Owned, V: Copy + Owned, R: Copy + Owned>(
+  entries: [Entry<F, V, R>],
+  counters: Map<Text, Int>,
+) -> Bool {
+  opaque
+
+  (every entry in entries {
+    numbers_differ(entry.steps) and every (_, step) in entry.steps {
+      if step is :counter(name, number) { number <= (counters.get(name) else 0) }
+    }
+  })
+    and every later, entry in entries {
+      every at in 0..later { share_no_number(entries[at].steps, entry.steps) }
+    }
+}
+
+spec fn numbers_differ<F: Key + Copy + Owned>(steps: [(F, Step<F>)]) -> Bool {
+  every later, (_, step) in steps {
+    every at in 0..later { not steps[at].1.repeats(step) }
+  }
+}
+
+spec fn share_no_number<F: Key + Copy + Owned>(
+  steps: [(F, Step<F>)],
+  others: [(F, Step<F>)],
+) -> Bool {
+  every (_, step) in steps {
+    every (_, other) in others { not step.repeats(other) }
+  }
+}
+
+spec fn Step.repeats(self, other: Step<F>) -> Bool {
+  self is :counter(_, _) and identical(self, other)
+}

@@ -4,7 +4,10 @@
 part of factories
 
 spec fn Plan.is_sound<F, V, R: Copy + Owned>(self, session: Session<F, V, R>) -> Bool {
-  @resolves(session) and @follows_rules(session) and @shares_once(session, @origins.size)
+  @resolves(session)
+    and @follows_rules(session)
+    and @shares_once(session, @origins.size)
+    and @numbers_are_new(session)
 }
 
 // Whether each shared record before `end` has been noted as the one of its name, and none that's
