@@ -71,6 +71,11 @@ pub data Batch<F: Key + Copy + Owned, V: Copy + Owned, R: Copy + Owned> {
 
 // Starts a session with no records. Give sessions that are in use together different names.
 pub fn Session.new(name: Str, catalog: Catalog<F, V>) -> Session<F, V, R> fails Refusal<F> {
+  // The factories and shared records that the other claims speak of are just the catalog's.
+  claim if succeeds {
+    result.name == name and result.size() == 0 and result.has_catalog(catalog)
+  }
+
   Session {
     name,
     factories: catalog.factories_by_name(),
@@ -162,6 +167,10 @@ pub fn Session.build<F, V, R, E>(
       and result.reference.factory == request.factory
       and old @entries.size <= result.reference.index == @entries.size - 1
       and identical(result.record, @entries[result.reference.index].record)
+  }
+
+  claim if succeeds {
+    identical(result.associated, @entries[old @size()..@size() - 1].map(entry => entry.record))
   }
 
   var plan = Plan<F, V> { origins: @origins }

@@ -368,3 +368,14 @@ spec fn share_no_number<F: Key + Copy + Owned>(
 spec fn Step.repeats(self, other: Step<F>) -> Bool {
   self is :counter(_, _) and identical(self, other)
 }
+
+spec fn Session.has_catalog(self, catalog: Catalog<F, V>) -> Bool {
+  @factories.size == catalog.factories.size
+    and @shared_requests.size == catalog.shared.size
+    and (every factory in catalog.factories {
+      identical(@factories.get(factory.name), some(factory))
+    })
+    and every (name, request) in catalog.shared {
+      identical(@shared_requests.get(name), some(request))
+    }
+}
