@@ -82,6 +82,7 @@ fn Catalog.shared_by_name(self) -> Map<Text, Request<F, V>> fails Refusal<F> {
 
 // Chooses one rule for each field. The rules that lose are never run, so they cost nothing.
 fn Factory.winning_rules(self, request: Request<F, V>) -> Map<F, Winner<F, V>> fails Refusal<F> {
+  // An override always wins. This doesn't use `rule_for`, so it also checks that definition.
   claim if succeeds {
     every position, (field, rule) in request.overrides {
       if is_last_for_field(request.overrides, position) {

@@ -7,7 +7,9 @@ pub module
 
 import graph
 
-part definitions, fields, planning, refusals, specs, proofs/batches, proofs/numbers, proofs/plans
+part definitions, fields, planning, refusals
+part specs/references, specs/rules, specs/sessions, specs/values, specs/winners
+part proofs/batches, proofs/numbers, proofs/plans
 
 // The records that have been built so far, and the catalog that they're built from.
 pub type Session<F: Key + Copy + Owned, V: Copy + Owned, R: Copy + Owned> {
@@ -25,6 +27,7 @@ pub type Session<F: Key + Copy + Owned, V: Copy + Owned, R: Copy + Owned> {
   claim every _, reference in @shared_records {
     is_entry_before(reference, @entries, @entries.size)
   }
+  // Every record has an origin, and a shared record's is its name.
   claim @origins.size == @entries.size
   claim every name, reference in @shared_records { is_shared_as(name, reference, @origins) }
   // A shared record is built once: any that was built for a name is the session's one of that name.
@@ -137,13 +140,13 @@ pub fn Session.build<F, V, R, E>(
 ) -> Built<R> fails Refusal<F> | E {
   claim if fails { identical(self, old self) }
 
-  // An override always wins.
+  // A value or an existing record that you set is what you get.
   claim if succeeds {
     request.overrides_are_met(@entries[result.reference.index].contents)
   }
 
-  // Each new record has just the fields that its winning rules give it, however deep its request
-  // is.
+  // An override of any kind wins, even inside an association's request. After it come the traits,
+  // and then the defaults.
   claim if succeeds {
     @answers(request, result) and @follows_rules_from(old @size())
   }

@@ -8,6 +8,7 @@ spec fn Plan.count<F, V, R: Copy + Owned>(self, session: Session<F, V, R>, name:
   @counters.get(name) else (session.counters.get(name) else 0)
 }
 
+// Whether the drafts' numbers all differ, and come after those that the session has given.
 spec fn Plan.numbers_are_new<F, V, R: Copy + Owned>(self, session: Session<F, V, R>) -> Bool {
   opaque
 

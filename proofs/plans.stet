@@ -62,6 +62,7 @@ spec fn Draft.only_fills_gaps(self) -> Bool {
   @steps.all_distinct(it => it.0) and every (field, _) in @steps { not @contents.has(field) }
 }
 
+// Whether each draft has an origin, and is what that asks for.
 spec fn Plan.follows_rules<F, V, R: Copy + Owned>(self, session: Session<F, V, R>) -> Bool {
   start = session.entries.size
   @origins.size == start + @drafts.size
@@ -113,6 +114,7 @@ spec fn is_pointed_to<F: Key + Copy + Owned, V: Copy + Owned>(
   any later in at + 1..drafts.size { holds_reference(drafts[later].contents, draft.reference) }
 }
 
+// A draft that's pointed to becomes a record that's pointed to.
 proof fn no_spare_is_stored<F: Key + Copy + Owned, V: Copy + Owned, R: Copy + Owned>(
   drafts: [Draft<F, V>],
   entries: [Entry<F, V, R>],
@@ -165,6 +167,7 @@ proof fn still_gives<F: Key + Copy + Owned, V: Copy + Owned, R: Copy + Owned, E>
   }
 }
 
+// A draft that follows its rules becomes a record that does.
 proof fn rules_are_kept<F: Key + Copy + Owned, V: Copy + Owned, R: Copy + Owned>(
   plan: Plan<F, V>,
   before: Session<F, V, R>,

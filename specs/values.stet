@@ -1,0 +1,106 @@
+// The claims' terms for what `derive` and `assemble` are given. None of this is compiled.
+
+part of factories
+
+spec fn Session.uses_final_values_from<F, V, R, E>(
+  self,
+  start: Int,
+  derive: fn(Question<F, V, R>) -> V fails E,
+  assemble: fn(Str, Fields<F, V, R>) -> R fails E,
+) -> Bool {
+  every position, entry in @entries {
+    if position >= start { entry.was_made_by(derive, assemble, @entries[..position]) }
+  }
+}
+
+// Whether the user's functions, given an entry's final fields, return just what it holds.
+spec fn Entry.was_made_by<F, V, R, E>(
+  self,
+  derive: fn(Question<F, V, R>) -> V fails E,
+  assemble: fn(Str, Fields<F, V, R>) -> R fails E,
+  earlier: [Entry<F, V, R>],
+) -> Bool {
+  (every (field, step) in @steps { step.gave(field, @contents, derive, earlier) })
+    and assemble(@reference.factory, Fields { contents: @contents, earlier }) returns record
+    and identical(record, @record)
+}
+
+// Whether a field holds what `derive` makes of a step's number, or of its dependencies in
+// `contents`.
+spec fn Step.gave<F, V: Copy + Owned, R: Copy + Owned, E>(
+  self,
+  field: F,
+  contents: Map<F, Content<V>>,
+  derive: fn(Question<F, V, R>) -> V fails E,
+  earlier: [Entry<F, V, R>],
+) -> Bool {
+  contents.get(field) is some(:value(held)) and @gives(held, contents, derive, earlier)
+}
+
+spec fn Step.gives<F, V: Copy + Owned, R: Copy + Owned, E>(
+  self,
+  held: V,
+  contents: Map<F, Content<V>>,
+  derive: fn(Question<F, V, R>) -> V fails E,
+  earlier: [Entry<F, V, R>],
+) -> Bool {
+  opaque
+
+  match self {
+    :counter(name, number) =>
+      derive(:counter(name, number)) returns value and identical(value, held)
+    :derived(formula, dependencies) => any inputs: Map<F, Content<V>> {
+      are_inputs(inputs, dependencies, contents)
+        and derive(:derived(formula, Fields { contents: inputs, earlier })) returns value
+        and identical(value, held)
+    }
+  }
+}
+
+// Whether `inputs` has each dependency as it is in `contents`, and no other field.
+spec fn are_inputs<F: Key + Copy + Owned, V: Copy + Owned>(
+  inputs: Map<F, Content<V>>,
+  dependencies: [F],
+  contents: Map<F, Content<V>>,
+) -> Bool {
+  (every field in dependencies { inputs.has(field) }) and every field, content in inputs {
+    dependencies.has(field) and identical(contents.get(field), some(content))
+  }
+}
+
+// Whether no two steps of these entries have the same number from the same counter, and none has a
+// number that its counter has yet to reach.
+spec fn numbers_are_unique<F: Key + Copy + Owned, V: Copy + Owned, R: Copy + Owned>(
+  entries: [Entry<F, V, R>],
+  counters: Map<Text, Int>,
+) -> Bool {
+  opaque
+
+  (every entry in entries {
+    numbers_differ(entry.steps) and every (_, step) in entry.steps {
+      if step is :counter(name, number) { number <= (counters.get(name) else 0) }
+    }
+  })
+    and every later, entry in entries {
+      every at in 0..later { share_no_number(entries[at].steps, entry.steps) }
+    }
+}
+
+spec fn numbers_differ<F: Key + Copy + Owned>(steps: [(F, Step<F>)]) -> Bool {
+  every later, (_, step) in steps {
+    every at in 0..later { not steps[at].1.repeats(step) }
+  }
+}
+
+spec fn share_no_number<F: Key + Copy + Owned>(
+  steps: [(F, Step<F>)],
+  others: [(F, Step<F>)],
+) -> Bool {
+  every (_, step) in steps {
+    every (_, other) in others { not step.repeats(other) }
+  }
+}
+
+spec fn Step.repeats(self, other: Step<F>) -> Bool {
+  self is :counter(_, _) and identical(self, other)
+}
