@@ -4,6 +4,15 @@ import ./world { Field, make_ref, world_of }
 fn message(refusal: Refusal<Field>) -> Text { "{refusal}" }
 
 expect message(:unknown_trait("item", "free")) == "item has no trait named free"
+expect message(:unknown_factory("itme")) == "no factory is named itme"
+expect message(:unknown_shared("ann")) == "no shared record is named ann"
+expect message(:unknown_field("item", :name)) == "item has no field name to override"
+expect message(:duplicate_factory("item")) == "two factories are named item"
+expect message(:duplicate_trait("item", "free")) == "two traits of item are named free"
+expect message(:duplicate_shared("ann")) == "two shared records are named ann"
+
+expect message(:association_cycle([:by_default("tree", :parts)]))
+  == "associations form a cycle: tree.parts -> tree.parts"
 
 expect message(:missing_dependency("item", :tax, :price))
   == "item.tax depends on price, which nothing sets"

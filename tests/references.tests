@@ -60,3 +60,12 @@ test "a fork keeps the references made so far, and refuses later ones of the sam
   expect make(edit other, item_of(bo)) fails :dangling_reference(_)
   expect make(edit world, item_of(cy)) fails :dangling_reference(_)
 }
+
+test "a reference is refused even if the same build would make a record that matches it" {
+  var world = shop(), later = shop()
+  ann = make_ref(edit later, Request { factory: "person" })
+  expect make(edit world, Request {
+    factory: "item",
+    overrides: [(:owner, :many([:fresh(Request { factory: "person" }), :existing(ann)]))],
+  }) fails :dangling_reference(_)
+}
