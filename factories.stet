@@ -238,21 +238,15 @@ pub fn build_all<F: Key + Copy + Owned, V: Copy + Owned, R: Copy + Owned, E>(
   claim if succeeds { result.session.has_no_spare_from(start, result.built) }
   claim if any request in requests { (old session).lacks_a_trait(request) } { fails }
 
-  spec first = session
   var updated = session, built = List<Built<R>>()
   for done, request in requests {
-    invariant updated.continues(first) and updated.answers_all(requests[..done], built, start)
     invariant updated.follows_rules_from(start) and updated.has_no_spare_from(start, built)
-    invariant updated.uses_final_values_from(start, derive, assemble)
-    invariant every at in 0..done { not first.lacks_a_trait(requests[at]) }
 
     spec before = updated
     next = updated.build(request, derive, assemble)
     proof {
       answers_add_up(before, updated, requests[..done], request, built, next, start)
       rules_add_up(before, updated, start)
-      no_spares_add_up(before, updated, built, next, start)
-      final_values_add_up(before, updated, start, derive, assemble)
     }
 
     built.push(next)

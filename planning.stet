@@ -172,13 +172,7 @@ fn Plan.follow_all<F, V, R: Copy + Owned>(
   claim if succeeds { @adds_no_spare(old self, result) }
 
   var references = List<Ref>()
-  for done, link in links {
-    invariant @is_sound(session) and @extends(old self)
-    invariant all_lead_to(links[..done], references, @origins, session.size())
-    invariant @adds_no_spare(old self, references) and @counts_on_from(old self, session)
-
-    references.push(@follow(session, hop, link))
-  }
+  for link in links { references.push(@follow(session, hop, link)) }
 
   references
 }

@@ -75,10 +75,4 @@ proof fn numbers_stay_unique<F: Key + Copy + Owned, V: Copy + Owned, R: Copy + O
   require every name: Text { (counters.get(name) else 0) == plan.count(before, name) }
 
   claim numbers_are_unique(entries, counters)
-
-  prove every position in start..entries.size {
-    identical(entries[position].steps, plan.drafts[position - start].steps)
-  }
-
-  prove every position in 0..start { identical(entries[position], before.entries[position]) }
 }

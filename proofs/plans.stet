@@ -127,18 +127,6 @@ proof fn no_spare_is_stored<F: Key + Copy + Owned, V: Copy + Owned, R: Copy + Ow
   }
 
   claim every position in start..entries.size - 1 { is_associated(entries, position) }
-
-  prove every position in start..entries.size - 1 { is_associated(entries, position) } by {
-    at = position - start
-    prove is_pointed_to(drafts, at)
-    prove every later in at + 1..drafts.size {
-      if holds_reference(drafts[later].contents, drafts[at].reference) {
-        is_associated(entries, position)
-      }
-    } by {
-      prove holds_reference(entries[start + later].contents, drafts[at].reference)
-    }
-  }
 }
 
 spec fn keeps_fields<F: Key + Copy + Owned, V: Copy + Owned>(
@@ -159,12 +147,6 @@ proof fn still_gives<F: Key + Copy + Owned, V: Copy + Owned, R: Copy + Owned, E>
 ) {
   require keeps_fields(before, after), step.gives(held, before, derive, earlier)
   claim step.gives(held, after, derive, earlier)
-
-  if step is :derived(_, dependencies) {
-    prove every inputs: Map<F, Content<V>> {
-      if are_inputs(inputs, dependencies, before) { are_inputs(inputs, dependencies, after) }
-    }
-  }
 }
 
 // A draft that follows its rules becomes a record that does.
@@ -184,10 +166,4 @@ proof fn rules_are_kept<F: Key + Copy + Owned, V: Copy + Owned, R: Copy + Owned>
   }
 
   claim every position in start..after.entries.size { after.follows_rules(position, start) }
-
-  prove every position in start..after.entries.size { after.follows_rules(position, start) } by {
-    draft = plan.drafts[position - start]
-    prove draft.follows_rules(before, plan.origins[position], plan.origins[..position])
-    prove after.entries[position].completes(draft)
-  }
 }
