@@ -20,5 +20,6 @@
 - A factory may be associated with itself, as long as the chain ends. Only the stack limits a chain's length, and 50,000 links fit.
 - Numbers are drawn, and associations built, in the order that their fields are first named: in the defaults, then the traits, then the overrides.
 - Counters belong to the session, so factories that name the same one share it. A counter doesn't skip a number that an override has used.
+- A fork starts with its session's counters and shared records, so rules 6 and 7 cover the records that it inherits. After that the two are separate: they may give the same number, and each builds its own copy of a shared record that neither had.
 - An override may change a field's kind, as from an association to a value, and may point to a record of any factory.
 - Only associations are checked for dangling references. The package doesn't look inside the user's values.

@@ -97,15 +97,42 @@ A build fails with a `Refusal` for a cycle, a dangling reference, a missing depe
 A reference is known by its session's name, its factory and its position. So give sessions that are in use together different names, and use `fork` to branch one.
 
 ## What's proved
-These hold of `Session.build`, and are checked for Int and for the demo's types.
-- A build that fails leaves the session exactly as it was, even if it's your function that fails.
-- A build only adds records. Earlier ones never change.
-- If your request's last override of a field is a value or an existing record, that's what the session stores in that field of your record.
-- Every reference that an association stores points to an earlier record of the session, and every shared record is in the session.
+Of every session, including a fork:
+- Every reference that an association stores points to an earlier record of the session.
+- No two of its fields were given the same number by the same counter.
+- A shared record is built at most once, and is in the session.
+
+Of every record that `build` or `build_all` adds, including those built for associations:
+- **An override of any kind wins.** Each field follows its last override, or else the last trait asked for that sets it, or else its default, and there are no other fields.
+  - A value or an existing record is stored as you gave it.
+  - A fresh link points to a record that this call built from that link's request, and a shared link to the session's record of that name. A list has one reference for each link, in order.
+  - A counter or a formula gives what your `derive` returned for it.
+- **There's no spare record.** You asked for it, or a rule that won points to it.
+- **A derived field sees final values.** `derive` is given just the declared dependencies, as the finished record holds them. The record is what `assemble` makes of all its final fields.
+- **Its factory and traits exist,** so an unknown trait is refused in any request that a winning rule builds. If it's in the request that you pass to `build`, for a factory that exists, the refusal is `unknown_trait`.
+
+Of the calls:
+- `Session.new` gives an empty session with just your catalog's factories and shared requests.
+- A `build` that fails leaves the session exactly as it was, even if it's your function that fails.
+- `build` and `build_all` never change an earlier record. They return one new record for each request, in order, and `build` lists the others that it added in `associated`.
+- `fork` changes only the name, so it keeps the records, the counters and the shared records.
+
+### Where the proofs stop
+- They're checked for Int and, where the demo makes the call, for its types. They cover a `derive` and an `assemble` that have no effects. A `derive` that uses `Random` is only tested.
+- They don't say that a build succeeds, ends, or never panics.
+- They're about what the session stores and what your functions are passed. Reading that through `get`, `records` or the methods of `Fields` is only tested.
+
+The claims are in factories.stet, and their terms are in specs/.
 
 ## What's only tested
-Examples check the rest. Random catalogs and requests are also compared with a slow, plain model, which covers:
+Random catalogs, requests, batches and forks are compared with a slow, plain model. That and the examples cover:
 - that a sound request is built, and that an unsound one is refused for the right reason
-- the order of traits and defaults, overrides by other kinds of rule, and overrides inside an association's request
-- that your functions are given the final fields, in whatever order those were declared
-- that no spare record is built, no counter repeats, and a shared record is built once
+- that a cycle or a missing dependency is refused. For derived fields, this is proved only of the helper that orders them
+- that two fresh links never get the same record
+- that counters start at 1 and skip no number, and the order in which numbers are drawn and associations built
+- that a session refuses a reference that its fork made, and the other way round
+- that `build` refuses before it calls your functions, and never runs a rule that lost
+- the `associated` records in a batch's results
+
+## What's checked at run time
+Each `:existing` reference that a build follows is checked against the session, and refused if it isn't one of its own. Lookups inside the package keep their guards, and panic if a bug of its own makes one miss.
