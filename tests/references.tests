@@ -1,5 +1,5 @@
-import factories { Factory, Ref, Request }
-import ./world { Field, World, assemble, make, make_ref, world_of }
+import factories { Factory, Ref, Request, build_all }
+import ./world { Field, World, assemble, derive, make, make_ref, world_of }
 
 fn shop() -> World {
   world_of([
@@ -68,4 +68,14 @@ test "a reference is refused even if the same build would make a record that mat
     factory: "item",
     overrides: [(:owner, :many([:fresh(Request { factory: "person" }), :existing(ann)]))],
   }) fails :dangling_reference(_)
+}
+
+test "two batches from one session refuse each other's references" {
+  world = shop()
+  ann = Request<Field, Int> { factory: "person", overrides: [(:name, :value(1))] }
+  bo = Request<Field, Int> { factory: "person", overrides: [(:name, :value(2))] }
+  anns = build_all(world, [ann], derive, assemble).built[0].reference
+  var with_bo = build_all(world, [bo], derive, assemble).session
+  expect make(edit with_bo, item_of(anns)) fails :dangling_reference(_)
+  expect with_bo.get(anns) is none and with_bo.size() == 1
 }
