@@ -1,14 +1,14 @@
 # Notes
 
 ## Open questions
-- **What makes two sessions different?** A session is a plain value, so it's known by the name that its user gives it. A reference from a session with another name is refused. One from a session with the same name, such as a plain copy, is accepted if this session has a record of the same factory at that position, and then means that record. A random id would close this gap, but builds would no longer repeat exactly, and every user would have to grant a port.
+- **Is it all right that builds use `Random`?** Sessions are plain values, so only a random stamp tells one's references from those of a copy that has gone its own way. Every user has to grant that port, and code that can't use ports, such as a constant, can't build. Without the stamp, a reference from one batch could silently mean another batch's record. Hashing the records would need no port, but every user's types would then have to be hashable, and floats aren't.
 - **Should an override be able to add a field?** The spec says that overrides always win. One for a field that neither the defaults nor any of the factory's traits mention is refused, since the assembler would most likely ignore it without a word.
 
 ## Rules that must always hold
 1. What I set in a test is what I get. My override beats every trait, default, counter and derivation.
 2. When I override an association, no spare record is built.
 3. A derived field sees the final values of the fields that it depends on, in whatever order they were declared.
-4. Every reference points to a record that was built earlier in the same session.
+4. Every reference points to a record that was built earlier in the same session, and it's the record that the reference was made for.
 5. Cycles, unknown traits and dangling references are refused, and a build that fails leaves my session exactly as it was.
 6. A counter never gives the same number twice in a session.
 7. A shared record is built once in a session, and everything that asks for it gets that one.

@@ -1,7 +1,7 @@
 # factories
 Factories for test data. A test names the few fields that it cares about, and a factory fills in the rest from defaults, traits, counters, derived fields and associations.
 
-Add the package with `stet add PATH/TO/THIS/FOLDER test/factories`. You bring a type for field names, one for values and one for records, and two functions:
+Add the package with `stet add PATH/TO/THIS/FOLDER test/factories`, and write `may use Random` below its entry in package.stet. You bring a type for field names, one for values and one for records, and two functions:
 
 ```stet
 import test/factories { Catalog, Factory, Fields, Question, Request, Session, Trait }
@@ -94,7 +94,7 @@ Defaults, traits and overrides are all lists of a field and a rule. Overrides be
 
 A build fails with a `Refusal` for a cycle, a dangling reference, a missing dependency, or an unknown factory, trait, shared record or overridden field. `build` finds these before it calls either of your functions. Your functions' own failures pass through, as does a `ReadError` if they ask for a field that they can't see.
 
-A reference is known by its session's name, its factory and its position. So give sessions that are in use together different names, and use `fork` to branch one.
+A reference works in the session that built its record, and in the copies, forks and batches made from that session afterward. Any other refuses it, even if it has the same name. For this, each build puts a hidden random stamp in its references. So two sessions that make the same calls give unequal references, with the same `index`. If you fake `Random` so that it repeats, give your sessions different names.
 
 ## What's proved
 Of every session, including a fork:
@@ -130,7 +130,7 @@ Random catalogs, requests, batches and forks are compared with a slow, plain mod
 - that a cycle or a missing dependency is refused. For derived fields, this is proved only of the helper that orders them
 - that two fresh links never get the same record
 - that counters start at 1 and skip no number, and the order in which numbers are drawn and associations built
-- that a session refuses a reference that its fork made, and the other way round
+- that a reference never finds another session's record, whether that's a copy, a fork, a batch's or a new one of the same name
 - that `build` refuses before it calls your functions, and never runs a rule that lost
 - the `associated` records in a batch's results
 

@@ -5,6 +5,7 @@
 
 pub module
 
+import clock
 import graph
 
 part definitions, fields, planning, refusals
@@ -39,9 +40,15 @@ pub type Session<F: Key + Copy + Owned, V: Copy + Owned, R: Copy + Owned> {
   // A counter never gives the same number twice, since it's never behind one that it has given.
   claim numbers_are_unique(@entries, @counters)
 
-// Points to a record. `index` is its position in `Session.records`, so it can serve as an id. The
-// two names keep a session from mistaking another's reference for one of its own.
-pub type Ref { pub readonly session: Text, pub readonly factory: Text, pub readonly index: Size }
+// Points to a record. `index` is its position in `Session.records`, so it can serve as an id.
+pub type Ref {
+  pub readonly session: Text,
+  pub readonly factory: Text,
+  pub readonly index: Size,
+  // Drawn at random by the build that made the record. A session is a value that can be copied, so
+  // two of them may have different records with the same names and position.
+  stamp: Int,
+}
 
 Ref is Equal
 
@@ -72,7 +79,7 @@ pub data Batch<F: Key + Copy + Owned, V: Copy + Owned, R: Copy + Owned> {
   session: Session<F, V, R>,
 }
 
-// Starts a session with no records. Give sessions that are in use together different names.
+// Starts a session with no records. Its name is shown in its references.
 pub fn Session.new(name: Str, catalog: Catalog<F, V>) -> Session<F, V, R> fails Refusal<F> {
   // The factories and shared records that the other claims speak of are just the catalog's.
   claim if succeeds {
@@ -137,7 +144,7 @@ pub fn Session.build<F, V, R, E>(
   request: Request<F, V>,
   derive: fn(Question<F, V, R>) -> V fails E,
   assemble: fn(Str, Fields<F, V, R>) -> R fails E,
-) -> Built<R> fails Refusal<F> | E {
+) -> Built<R> fails Refusal<F> | E uses Random {
   claim if fails { identical(self, old self) }
 
   // A value or an existing record that you set is what you get.
@@ -176,7 +183,8 @@ pub fn Session.build<F, V, R, E>(
     identical(result.associated, @entries[old @size()..@size() - 1].map(entry => entry.record))
   }
 
-  var plan = Plan<F, V> { origins: @origins }
+  // `Random.below` wouldn't do, since a generated test often gives it the same number twice.
+  var plan = Plan<F, V> { stamp: clock.random_id(Int.max_value()), origins: @origins }
   reference = plan.add_record(self, request, proof_only(:fresh(request)))
   prove every at in 0..plan.drafts.size - 1 { is_pointed_to(plan.drafts, at) }
   start = @entries.size
@@ -222,7 +230,7 @@ pub fn build_all<F: Key + Copy + Owned, V: Copy + Owned, R: Copy + Owned, E>(
   requests: [Request<F, V>],
   derive: fn(Question<F, V, R>) -> V fails E,
   assemble: fn(Str, Fields<F, V, R>) -> R fails E,
-) -> Batch<F, V, R> fails Refusal<F> | E {
+) -> Batch<F, V, R> fails Refusal<F> | E uses Random {
   spec start = (old session).size()
 
   // There's one result for each request, in order.

@@ -5,6 +5,8 @@ part of factories
 
 // What a build will add to the session.
 type Plan<F: Key + Copy + Owned, V: Copy + Owned> {
+  // What tells this build's references from those of any other.
+  stamp: Int,
   // Each comes after the records that it points to.
   drafts: List<Draft<F, V>> = [],
   // The catalog's associations that led to the record that's being planned, outermost first.
@@ -119,7 +121,7 @@ fn Plan.add_record<F, V, R: Copy + Owned>(
   }
 
   index = session.size() + @drafts.size
-  reference = Ref { session: session.name, factory: request.factory, index }
+  reference = Ref { session: session.name, factory: request.factory, index, stamp: @stamp }
   draft = Draft { reference, contents, steps }
   prove draft.follows_rules(session, origin, @origins)
   @drafts.push(draft)

@@ -7,6 +7,9 @@ type Name = north | south
 // Each u8 picks one of the sessions so far. No step drops a session, so a batch keeps its source.
 type Step = start(Name) | duplicate(u8) | fork(u8, Name) | build(u8) | batch(u8)
 
+// Each reference is tried in each session, so a long list would be slow.
+type Steps = List<Step> where it.size <= 32
+
 // Every person has a different id, which is their position in `people`.
 type Family { worlds: List<World> = [], people: List<Ref> = [] }
 
@@ -51,11 +54,19 @@ fn expect_own_record_or_none(world: World, reference: Ref, id: Int) {
   }
 }
 
-test "a reference works in just the sessions that hold its record" (steps: List<Step>) {
+test "a reference works in just the sessions that hold its record" (steps: Steps) {
   var family = Family {}
   family.start(:north)
   for step in steps { family.run(step) }
   for world in family.worlds {
     for id, reference in family.people { expect_own_record_or_none(world, reference, id) }
   }
+}
+
+// A test that has a parameter is also given generated random numbers, which tend to repeat.
+test "copies of a session never make the same reference, even in a generated test" (name: Name) {
+  var family = Family {}
+  family.start(name)
+  for _ in 0..100 { family.run(:batch(0)) }
+  expect Set.of(family.people).size == 100
 }

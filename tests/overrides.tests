@@ -1,4 +1,5 @@
 // Tries every kind of override against every kind of rule, wherever a request can be written.
+import clock { FakeRandom }
 import factories { Catalog, Factory, Request, Rule, Trait }
 import ./world { Field, Row, World, fresh, make }
 
@@ -42,13 +43,15 @@ fn outcome(
     ],
   })
 
-  _ = make(edit world, match place {
+  request = match place {
     :top => item
     :in_fresh => box_of(:one(:fresh(item)))
     :in_list => box_of(:many([:fresh(item), :fresh(item)]))
     :in_shared => box_of(:one(:shared("item")))
-  })
+  }
 
+  // Every outcome draws the same stamp, so that their references can be compared.
+  _ = with Random = FakeRandom.new() { make(edit world, request) }
   (world.records(), [world.counter("winner"), world.counter("loser")])
 }
 

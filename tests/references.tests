@@ -1,3 +1,4 @@
+import clock { FakeRandom }
 import factories { Factory, Ref, Request, build_all }
 import ./world { Field, World, assemble, derive, make, make_ref, world_of }
 
@@ -61,10 +62,23 @@ test "a fork keeps the references made so far, and refuses later ones of the sam
   expect make(edit world, item_of(cy)) fails :dangling_reference(_)
 }
 
+// Builds with the same stamp each time, as a user's fake of Random might.
+fn make_alike(edit world: World, request: Request<Field, Int>) -> Ref {
+  with Random = FakeRandom.new() { make_ref(edit world, request) }
+}
+
+test "if stamps repeat, a reference's session and factory still have to match" {
+  var world = shop(), twin = shop(), other = shop().fork("other")
+  ann = make_alike(edit world, Request { factory: "person" })
+  _ = make_alike(edit twin, Request { factory: "item" })
+  _ = make_alike(edit other, Request { factory: "person" })
+  expect not twin.has(ann) and not other.has(ann)
+}
+
 test "a reference is refused even if the same build would make a record that matches it" {
   var world = shop(), later = shop()
-  ann = make_ref(edit later, Request { factory: "person" })
-  expect make(edit world, Request {
+  ann = make_alike(edit later, Request { factory: "person" })
+  expect make_alike(edit world, Request {
     factory: "item",
     overrides: [(:owner, :many([:fresh(Request { factory: "person" }), :existing(ann)]))],
   }) fails :dangling_reference(_)
