@@ -96,3 +96,10 @@ test "a formula is run once, so its dependents see what's stored even if it's ra
   inputs = [Field.price, :tax, :id].map(field => item.value(field) else panic("it has a default"))
   expect item.value(:total) == inputs.sum()
 }
+
+test "a test can supply a dependency that has no default" {
+  var world = world_of([Factory { name: "item", defaults: [(:tax, :derived("double", [:price]))] }])
+  expect make(edit world, Request { factory: "item" }) fails :missing_dependency(_, :tax, :price)
+  item = make(edit world, Request { factory: "item", overrides: [(:price, :value(4))] })
+  expect item.value(:price) == 4 and item.value(:tax) == 8
+}
