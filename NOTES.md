@@ -2,7 +2,7 @@
 
 ## Open questions
 - **Is it all right that builds use `Random`?** Sessions are plain values, so only a random stamp tells one's references from those of a copy that has gone its own way. Every user has to grant that port, and code that can't use ports, such as a constant, can't build. Without the stamp, a reference from one batch could silently mean another batch's record. Hashing the records would need no port, but every user's types would then have to be hashable, and floats aren't.
-- **Should an override be able to add a field?** The spec says that overrides always win. One for a field that neither the defaults nor any of the factory's traits mention is refused, since the assembler would most likely ignore it without a word.
+- **Should an override be able to add a field?** The spec says that overrides always win. One is refused if no default or trait of the factory sets its field and no formula depends on it, since the assembler would most likely ignore it without a word. So a field that only `assemble` reads needs a default or a trait before a test can set it.
 
 ## Rules that must always hold
 1. What I set in a test is what I get. My override beats every trait, default, counter and derivation.

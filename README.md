@@ -63,7 +63,7 @@ test "a guard's health follows the level that the test sets" {
 For several kinds of values and records, use variants, as the invoices in demo/main.stet do.
 
 ## Rules
-Defaults, traits and overrides are all lists of a field and a rule. Overrides beat traits, a later trait in the request beats an earlier one, and traits beat defaults. A rule that loses is never run, so it draws no number and builds no record.
+Defaults, traits and overrides are all lists of a field and a rule. Overrides beat traits, a later trait in the request beats an earlier one, and traits beat defaults. A rule that loses is never run, so it draws no number and builds no record. You can override any field that a default or a trait sets, or that a formula depends on.
 
 | Rule | The field holds |
 |-|-|
@@ -128,6 +128,7 @@ The claims are in factories.stet, and their terms are in specs/.
 Random catalogs, requests, batches and forks are compared with a slow, plain model. That and the examples cover:
 - that a sound request is built, and that an unsound one is refused for the right reason
 - that a cycle or a missing dependency is refused. For derived fields, this is proved only of the helper that orders them
+- that a missing dependency can be supplied by an override
 - that two fresh links never get the same record
 - that counters start at 1 and skip no number, and the order in which numbers are drawn and associations built
 - that a reference never finds another session's record, whether that's a copy, a fork, a batch's or a new one of the same name

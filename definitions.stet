@@ -98,7 +98,8 @@ fn Factory.winning_rules(self, request: Request<F, V>) -> Map<F, Winner<F, V>> f
   // It refuses an unknown trait or field, and nothing else.
   claim (fails :unknown_trait(_, _)) == not @has_traits(request.traits)
   claim succeeds
-    == (@has_traits(request.traits) and every (field, _) in request.overrides { @has_field(field) })
+    == (@has_traits(request.traits)
+      and every (field, _) in request.overrides { @can_override(request, field) })
 
   var winners = Map<F, Winner<F, V>>()
   for done, (field, rule) in @defaults {
@@ -143,15 +144,19 @@ fn Factory.winning_rules(self, request: Request<F, V>) -> Map<F, Winner<F, V>> f
       )
     }
 
-    // The assembler wouldn't read such a field, so the override would be lost without a word.
-    if not @has_field(field) { fail :unknown_field(@name, field) }
+    // Nothing says that such a field is read, so the override could be lost without a word.
+    if not @can_override(request, field) { fail :unknown_field(@name, field) }
     winners[field] = Winner { rule, source: :overrides }
   }
 
   winners
 }
 
-// Whether a default or any trait gives the field a rule.
-fn Factory.has_field(self, field: F) -> Bool {
-  @defaults.any(pair => pair.0 == field) or @traits.any(it => it.rules.any(pair => pair.0 == field))
+// Whether a default or any trait gives the field a rule, or any formula depends on it.
+fn Factory.can_override(self, request: Request<F, V>, field: F) -> Bool {
+  @defaults.any(pair => pair.0 == field or pair.1.depends_on(field))
+    or @traits.any(it => it.rules.any(pair => pair.0 == field or pair.1.depends_on(field)))
+    or request.overrides.any(pair => pair.1.depends_on(field))
 }
+
+fn Rule.depends_on(self, field: F) -> Bool { self is :derived(_, fields) and fields.has(field) }

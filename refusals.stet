@@ -11,7 +11,7 @@ pub type Refusal<F: Key + Copy + Owned> =
   | unknown_shared(Text)
   // A factory, and a trait that it doesn't have.
   | unknown_trait(Text, Text)
-  // A factory, and an overridden field that it doesn't have.
+  // A factory, and an overridden field that it has no rule for and that no formula depends on.
   | unknown_field(Text, F)
   // A factory, a derived field, and a dependency of it that has no rule in this build.
   | missing_dependency(Text, F, F)

@@ -102,7 +102,12 @@ fn rules_by_priority(factory: Factory<Field, Int>, request: Request<Field, Int>)
     rules += (factory.traits.first_where(it => it.name == name) else fail :name_of_trait).rules
   }
 
-  declared = (factory.defaults + factory.traits.flat_map(it => it.rules)).map(it => it.0)
+  written = factory.defaults + factory.traits.flat_map(it => it.rules)
+  var declared = written.map(it => it.0)
+  for (_, rule) in written + request.overrides {
+    if rule is :derived(_, needed) { declared += needed }
+  }
+
   if request.overrides.any(it => not declared.has(it.0)) { fail :field }
   rules + request.overrides
 }
