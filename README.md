@@ -118,7 +118,9 @@ Of the calls:
 - `fork` changes only the name, so it keeps the records, the counters and the shared records.
 
 ### Where the proofs stop
-- They're checked for Int and, where the demo makes the call, for its types. They cover a `derive` and an `assemble` that have no effects. A `derive` that uses `Random` is only tested.
+- They aren't checked for your types. `build` is checked for Int and the demo's types, `fork` and `build_all` for Int, and `Session.new` for the demo's types.
+- They cover a `derive` and an `assemble` that have no effects. A `derive` that uses `Random` is only tested.
+- They say that a stored reference matches one of the session's records. That no other record matches it rests on its random stamp, and is only tested.
 - They don't say that a build succeeds, ends, or never panics.
 - They're about what the session stores and what your functions are passed. Reading that through `get`, `records` or the methods of `Fields` is only tested.
 
