@@ -51,7 +51,13 @@ pub data Request<F: Key + Copy + Owned, V: Copy + Owned> {
 }
 
 // The rule that a field ends up with, and where it was written.
-type Winner<F: Key + Copy + Owned, V: Copy + Owned> { rule: read Rule<F, V>, source: Source }
+type Winner<F: Key + Copy + Owned, V: Copy + Owned> {
+  rule: read Rule<F, V>,
+  source: Source,
+  // The field's place among a plan's cells, once it's settled.
+  cell: Int? = none,
+}
+
 type Source = defaults | from_trait(Str) | overrides
 
 // A name that's used twice is refused, since one of its owners could never be asked for.

@@ -8,9 +8,9 @@ pub module
 import clock
 import graph
 
-part definitions, fields, planning, refusals
+part definitions, fields, finishing, planning, refusals
 part specs/references, specs/rules, specs/sessions, specs/values, specs/winners
-part proofs/batches, proofs/numbers, proofs/plans
+part proofs/batches
 
 // The records that have been built so far, and the catalog that they're built from.
 pub type Session<F: Key + Copy + Owned, V: Copy + Owned, R: Copy + Owned> {
@@ -184,23 +184,13 @@ pub fn Session.build<F, V, R, E>(
   }
 
   // `Random.below` wouldn't do, since a generated test often gives it the same number twice.
-  var plan = Plan<F, V> { stamp: clock.random_id(Int.max_value()), origins: @origins }
-  reference = plan.add_record(self, request, proof_only(:fresh(request)))
-  prove every at in 0..plan.drafts.size - 1 { is_pointed_to(plan.drafts, at) }
+  var plan = Plan<F, V> { stamp: clock.random_id(Int.max_value()) }
+  reference = plan.add_record(self, request)
+  Plan { drafts, cells, counters, shared_records, .. } = take plan
   start = @entries.size
-  for done, draft in plan.drafts {
-    invariant @entries.size == start + done and identical(@entries[..start], old @entries)
-    invariant every i in 0..done { @entries[start + i].reference == plan.drafts[i].reference }
-    invariant every i in 0..done { @entries[start + i].completes(plan.drafts[i]) }
-    invariant every position in start..@entries.size {
-      @entries[position].was_made_by(derive, assemble, @entries[..position])
-    }
-
-    invariant if done == plan.drafts.size {
-      request.overrides_are_met(@entries[reference.index].contents)
-    }
-
-    entry = finish(draft, @entries, derive, assemble) catch problem {
+  var answers = List<V?>.filled(cells.size, none)
+  for draft in drafts {
+    entry = finish(draft, cells, edit answers, @entries, derive, assemble) catch problem {
       @entries.truncate(start)
       fail problem
     }
@@ -208,14 +198,9 @@ pub fn Session.build<F, V, R, E>(
     @entries.push(entry)
   }
 
-  proof no_spare_is_stored(plan.drafts, @entries, start)
-
   // Nothing can fail from here on.
-  put_all(edit @counters, plan.counters)
-  proof numbers_stay_unique(plan, old self, @entries, @counters)
-  put_all(edit @shared_records, plan.shared_records)
-  @origins = plan.origins
-  proof rules_are_kept(plan, old self, self)
+  put_all(edit @counters, counters)
+  put_all(edit @shared_records, shared_records)
   Built {
     record: @entries[reference.index].record,
     reference,
@@ -261,76 +246,6 @@ pub fn build_all<F: Key + Copy + Owned, V: Copy + Owned, R: Copy + Owned, E>(
   }
 
   Batch { built, session: updated }
-}
-
-// Computes the fields that a draft lacks, and assembles its record.
-fn finish<F: Key + Copy + Owned, V: Copy + Owned, R: Copy + Owned, E>(
-  draft: Draft<F, V>,
-  earlier: [Entry<F, V, R>],
-  derive: fn(Question<F, V, R>) -> V fails E,
-  assemble: fn(Str, Fields<F, V, R>) -> R fails E,
-) -> Entry<F, V, R> fails E {
-  claim if succeeds { result.reference == draft.reference }
-  claim if succeeds {
-    every field, content in result.contents {
-      content is :value(_) or identical(draft.contents.get(field), some(content))
-    }
-  }
-
-  claim if succeeds and draft.only_fills_gaps() {
-    every field, content in draft.contents { identical(result.contents.get(field), some(content)) }
-  }
-
-  claim if succeeds and draft.only_fills_gaps() { result.completes(draft) }
-
-  claim if succeeds and draft.only_fills_gaps() { result.was_made_by(derive, assemble, earlier) }
-
-  var contents = draft.contents
-  for done, (field, step) in draft.steps {
-    invariant every held, _ in contents {
-      draft.contents.has(held) or any at in 0..done { draft.steps[at].0 == held }
-    }
-
-    invariant if draft.only_fills_gaps() {
-      every at in 0..done {
-        draft.steps[at].1.gave(draft.steps[at].0, contents, derive, earlier)
-      }
-    }
-
-    prove if draft.only_fills_gaps() { not contents.has(field) }
-    value = match step {
-      :counter(name, number) => derive(:counter(name, number))
-      :derived(formula, dependencies) => {
-        // A formula sees only what it declared, or its answer could depend on the order of fields.
-        inputs = Map.of(dependencies, input => (input, contents[input]))
-        prove are_inputs(inputs, dependencies, contents)
-        derive(:derived(formula, Fields { contents: inputs, earlier }))
-      }
-    }
-
-    spec before = contents
-    spec answer = value
-    prove step.gives(value, before, derive, earlier)
-    contents[field] = :value(value)
-    prove if draft.only_fills_gaps() {
-      every at in 0..done + 1 {
-        draft.steps[at].1.gave(draft.steps[at].0, contents, derive, earlier)
-      }
-    } by {
-      prove keeps_fields(before, contents)
-      still_gives(step, answer, before, contents, derive, earlier)
-      prove every at in 0..done {
-        draft.steps[at].1.gave(draft.steps[at].0, contents, derive, earlier)
-      } by {
-        if before.get(draft.steps[at].0) is some(:value(held)) {
-          still_gives(draft.steps[at].1, held, before, contents, derive, earlier)
-        }
-      }
-    }
-  }
-
-  record = assemble(draft.reference.factory, Fields { contents, earlier })
-  Entry { reference: draft.reference, contents, record, steps: proof_only(draft.steps) }
 }
 
 fn put_all<T: Copy + Owned>(edit map: Map<Text, T>, changes: Map<Text, T>) {

@@ -3,178 +3,148 @@
 
 part of factories
 
+import hint
+
 // What a build will add to the session.
 type Plan<F: Key + Copy + Owned, V: Copy + Owned> {
   // What tells this build's references from those of any other.
   stamp: Int,
-  // Each comes after the records that it points to.
-  drafts: List<Draft<F, V>> = [],
+  // The records that have been begun and aren't drafts yet, oldest first.
+  outlines: List<Outline<F, V>> = [],
+  // The records whose fields are all settled. Each comes after the records that it points to.
+  drafts: List<Draft<F>> = [],
+  // What the settled fields will hold. A formula's cell comes after those of its dependencies.
+  cells: List<Cell<F, V>> = [],
   // The catalog's associations that led to the record that's being planned, outermost first.
   trail: List<Hop<F>> = [],
   // The last number drawn from each counter that this build uses.
   counters: Map<Text, Int> = Map(),
   // The shared records that are among the drafts.
   shared_records: Map<Text, Ref> = Map(),
-  // What asked for each of the session's records, and then for each draft.
-  origins: ProofOnly<List<Link<F, V>>>,
 }
 
-// A record that has all it needs apart from the user's functions.
-type Draft<F: Key + Copy + Owned, V: Copy + Owned> {
-  reference: Ref,
-  contents: Map<F, Content<V>>,
-  // The other fields, in the order to compute them.
-  steps: List<(F, Step<F>)>,
-}
+// A record's winning rules, and the cells of those that have been settled.
+type Outline<F: Key + Copy + Owned, V: Copy + Owned> { factory: Str, winners: Map<F, Winner<F, V>> }
 
-type Step<F: Key + Copy + Owned> = counter(Text, Int) | derived(Text, List<F>)
+// A record that has all it needs apart from the user's functions. It has the cell of each field, in
+// the order to compute them.
+type Draft<F: Key + Copy + Owned> { reference: Ref, fields: List<(F, Int)> }
+
+// A field's content, or what to ask `derive` for it.
+type Cell<F: Key + Copy + Owned, V: Copy + Owned> =
+  | given(Content<V>)
+  | counter(Text, Int)
+  // A formula, and the cell of each of its dependencies.
+  | derived(Text, List<(F, Int)>)
 
 // Plans a record, after the records that it needs, and returns the reference that it will have.
 fn Plan.add_record<F, V, R: Copy + Owned>(
   edit self,
   session: Session<F, V, R>,
   request: Request<F, V>,
-  origin: ProofOnly<Link<F, V>>,
 ) -> Ref fails Refusal<F> {
-  proved require identical(session.request_of(origin), some(request))
-  proved require @is_sound(session)
+  from session, request
 
-  // If this record is a shared one, the caller has yet to note that.
-  claim if succeeds {
-    @resolves(session) and @follows_rules(session) and @shares_once(session, result.index)
-  }
+  order = @begin(session, request)
+  fields = @settle_all(session, @outlines.size - 1, order)
+  @end(session, fields)
+}
 
-  claim if succeeds {
-    @extends(old self) and is_known(result, session, @drafts, @drafts.size)
-  }
+// Adds a record's outline, and returns its fields in the order of their turns.
+fn Plan.begin<F, V, R: Copy + Owned>(
+  edit self,
+  session: Session<F, V, R>,
+  request: Request<F, V>,
+) -> List<F> fails Refusal<F> {
+  from session, request
 
-  claim if succeeds {
-    @drafts.size > 0
-      and @drafts[@drafts.size - 1].reference == result
-      and result.index == session.size() + @drafts.size - 1
-      and result.factory == request.factory
-      and identical(@origins[result.index], origin)
-  }
-
-  claim if succeeds {
-    @drafts.last() is some(draft)
-      and draft.only_fills_gaps()
-      and request.overrides_are_met(draft.contents)
-  }
-
-  claim if succeeds { @adds_no_spare(old self, [result]) }
-  claim if succeeds {
-    @numbers_are_new(session) and @counts_on_from(old self, session)
-  }
-
-  claim if session.lacks_a_trait(request) { fails :unknown_trait(_, _) }
-
+  // Inlined in the recursion, this would take up stack at each link of a chain. So would `end`.
+  hint.no_inline()
   factory = session.factories.get(request.factory) else fail :unknown_factory(request.factory)
   winners = factory.winning_rules(request)
-  var contents = Map<F, Content<V>>(), steps = List<(F, Step<F>)>()
   order = dependencies_first(factory.name, winners)
-  for done, field in order {
-    invariant every seen in order[..done] {
-      winners.get(seen) is some(won) and won.rule.is_met(seen, contents)
-    }
+  @outlines.push(Outline { factory: request.factory, winners })
+  order
+}
 
-    invariant every (pending, _) in steps {
-      winners.get(pending) is some(won) and won.rule is :counter(_) | :derived(_, _)
-    }
-
-    invariant every held, _ in contents {
-      winners.get(held) is some(won) and won.rule is :value(_) | :one(_) | :many(_)
-    }
-
-    invariant every seen in order[..done] {
-      winners.get(seen) is some(won)
-        and won.rule.is_followed(seen, contents, steps, @origins, session.size())
-    }
-
-    invariant @is_sound(session) and @extends(old self)
-    invariant every _, content in contents {
-      every reference in content.references() {
-        is_known(reference, session, @drafts, @drafts.size)
-      }
-    }
-
-    invariant every at in (old self).drafts.size..@drafts.size {
-      is_pointed_to(@drafts, at) or holds_reference(contents, @drafts[at].reference)
-    }
-
-    invariant every held, _ in contents { order[..done].has(held) }
-    invariant every (pending, _) in steps { order[..done].has(pending) }
-    invariant steps.all_distinct(it => it.0)
-    invariant @counts_on_from(old self, session) and @reserves(steps, old self, session)
-
-    prove not contents.has(field) and every (pending, _) in steps { pending != field }
-    winner = winners[field]
-    hop = hop_of(factory.name, field, winner.source)
-    match winner.rule {
-      :value(value) => contents[field] = :value(value)
-      :counter(name) => steps.push((field, :counter(name, @draw(session, name))))
-      :derived(formula, dependencies) => steps.push((field, :derived(formula, dependencies)))
-      // allow(may-not-terminate): overrides nest finitely, and `enter` allows each hop only once.
-      :one(link) => contents[field] = :one(@follow(session, hop, link))
-      :many(links) => contents[field] = :many(@follow_all(session, hop, links))
-    }
-  }
-
+// Turns the newest outline into a draft.
+fn Plan.end<F, V, R: Copy + Owned>(
+  edit self,
+  session: Session<F, V, R>,
+  take fields: List<(F, Int)>,
+) -> Ref {
+  hint.no_inline()
+  outline = @outlines.pop() else panic("the record has been begun")
   index = session.size() + @drafts.size
-  reference = Ref { session: session.name, factory: request.factory, index, stamp: @stamp }
-  draft = Draft { reference, contents, steps }
-  prove draft.follows_rules(session, origin, @origins)
-  @drafts.push(draft)
-  @origins = proof_only(@origins + [origin])
+  reference = Ref { session: session.name, factory: outline.factory, index, stamp: @stamp }
+  @drafts.push(Draft { reference, fields })
   reference
 }
 
-// Returns the reference for an association, and plans its record if that's new.
-fn Plan.follow<F, V, R: Copy + Owned>(
+fn Plan.settle_all<F, V, R: Copy + Owned>(
   edit self,
   session: Session<F, V, R>,
-  hop: Hop<F>?,
-  link: Link<F, V>,
-) -> Ref fails Refusal<F> {
-  proved require @is_sound(session) and hop is not some(:by_sharing(_))
-  claim if succeeds { @is_sound(session) and @counts_on_from(old self, session) }
-  claim if succeeds {
-    @extends(old self) and is_known(result, session, @drafts, @drafts.size)
-  }
+  record: Int,
+  fields: [F],
+) -> List<(F, Int)> fails Refusal<F> {
+  from session
 
-  claim if succeeds { link.leads_to(result, @origins, session.size()) }
-  claim if succeeds { @adds_no_spare(old self, [result]) }
+  var settled = List<(F, Int)>()
+  settled.reserve(fields.size)
+  for field in fields { settled.push((field, @settle(session, record, field))) }
 
+  settled
+}
+
+// Returns a field's cell, and runs its rule if that hasn't been done yet.
+fn Plan.settle<F, V, R: Copy + Owned>(
+  edit self,
+  session: Session<F, V, R>,
+  record: Int,
+  field: F,
+) -> Int fails Refusal<F> {
+  from session
+
+  winner = @outlines[record].winners[field]
+  if winner.cell is some(settled) { return settled }
   depth = @trail.size
-  if hop is some(next) { @enter(next) }
-  reference = match link {
-    :fresh(request) => @add_record(session, request, proof_only(link))
-    :shared(name) => @share(session, name)
-    :existing(known) => if session.has(known) { known } else { fail :dangling_reference(known) }
+  if winner.rule is :one(_) | :many(_) { @enter_association(record, field) }
+  cell: Cell<F, V> = match winner.rule {
+    :value(value) => :given(:value(value))
+    :counter(name) => :counter(name, @draw(session, name))
+    :derived(formula, dependencies) => :derived(formula, @settle_all(session, record, dependencies))
+    // allow(may-not-terminate): overrides nest finitely, and `enter` allows each hop only once.
+    :one(link) => :given(:one(@follow(session, link)))
+    :many(links) => :given(:many(@follow_all(session, links)))
   }
 
   @trail.truncate(depth)
-  reference
+  @cells.push(cell)
+  @outlines[record].winners[field].cell = @cells.size - 1
+  @cells.size - 1
+}
+
+// Returns the reference for an association, and plans its record if that's new.
+fn Plan.follow<F, V, R: Copy + Owned>(edit self, session: Session<F, V, R>, link: Link<F, V>) -> Ref
+    fails Refusal<F> {
+  from session, link
+
+  match link {
+    :fresh(request) => @add_record(session, request)
+    :shared(name) => @share(session, name)
+    :existing(known) => if session.has(known) { known } else { fail :dangling_reference(known) }
+  }
 }
 
 fn Plan.follow_all<F, V, R: Copy + Owned>(
   edit self,
   session: Session<F, V, R>,
-  hop: Hop<F>?,
   links: [Link<F, V>],
 ) -> List<Ref> fails Refusal<F> {
-  proved require @is_sound(session) and hop is not some(:by_sharing(_))
-  claim if succeeds { @is_sound(session) and @counts_on_from(old self, session) }
-  claim if succeeds {
-    @extends(old self)
-      and every reference in result { is_known(reference, session, @drafts, @drafts.size) }
-  }
-
-  claim if succeeds { all_lead_to(links, result, @origins, session.size()) }
-  claim if succeeds { @adds_no_spare(old self, result) }
+  from session, links
 
   var references = List<Ref>()
-  for link in links { references.push(@follow(session, hop, link)) }
+  for link in links { references.push(@follow(session, link)) }
 
   references
 }
@@ -182,19 +152,12 @@ fn Plan.follow_all<F, V, R: Copy + Owned>(
 // Returns the reference of a shared record, and plans the record if this is its first use.
 fn Plan.share<F, V, R: Copy + Owned>(edit self, session: Session<F, V, R>, name: Str) -> Ref
     fails Refusal<F> {
-  proved require @is_sound(session)
-  claim if succeeds { @is_sound(session) and @counts_on_from(old self, session) }
-  claim if succeeds {
-    @extends(old self) and is_known(result, session, @drafts, @drafts.size)
-  }
-
-  claim if succeeds { is_shared_as(name, result, @origins) }
-  claim if succeeds { @adds_no_spare(old self, [result]) }
+  from session
 
   if (session.shared_record(name) else @shared_records.get(name)) is some(known) { return known }
   request = session.shared_requests.get(name) else fail :unknown_shared(name)
   @enter(:by_sharing(name))
-  reference = @add_record(session, request, proof_only(:shared(name)))
+  reference = @add_record(session, request)
   _ = @trail.pop()
   @shared_records[name] = reference
   reference
@@ -208,11 +171,13 @@ fn Plan.enter(edit self, hop: Hop<F>) fails Refusal<F> {
 }
 
 // An override isn't a hop. It's written inside a request, which can't contain itself.
-fn hop_of<F: Key + Copy + Owned>(factory: Str, field: F, source: Source) -> Hop<F>? {
-  match source {
-    :defaults => :by_default(factory, field)
-    :from_trait(name) => :by_trait(factory, name, field)
-    :overrides => none
+fn Plan.enter_association(edit self, record: Int, field: F) fails Refusal<F> {
+  hint.no_inline()
+  factory = @outlines[record].factory
+  match @outlines[record].winners[field].source {
+    :defaults => @enter(:by_default(factory, field))
+    :from_trait(name) => @enter(:by_trait(factory, name, field))
+    :overrides => {}
   }
 }
 

@@ -2,6 +2,9 @@
 
 part of factories
 
+// What `derive` was asked for a field.
+type Step<F: Key + Copy + Owned> = counter(Text, Int) | derived(Text, List<F>)
+
 spec fn Session.uses_final_values_from<F, V, R, E>(
   self,
   start: Int,
