@@ -32,6 +32,9 @@ pub type Rule<F: Key + Copy + Owned, V: Copy + Owned> =
   | one(Link<F, V>)
   // An association with a list of records, such as an invoice's lines.
   | many(List<Link<F, V>>)
+  // A field of the record whose fresh association builds this one, and the rule to fall back on if
+  // there's no such record or it lacks that field.
+  | inherit(F, Rule<F, V>?)
 
 // Which record an association points to.
 pub type Link<F: Key + Copy + Owned, V: Copy + Owned> =
@@ -54,8 +57,7 @@ pub data Request<F: Key + Copy + Owned, V: Copy + Owned> {
 type Winner<F: Key + Copy + Owned, V: Copy + Owned> {
   rule: read Rule<F, V>,
   source: Source,
-  // The field's place among a plan's cells, once it's settled.
-  cell: Int? = none,
+  progress: Progress = :untouched,
 }
 
 type Source = defaults | from_trait(Str) | overrides
@@ -165,4 +167,10 @@ fn Factory.can_override(self, request: Request<F, V>, field: F) -> Bool {
     or request.overrides.any(pair => pair.1.depends_on(field))
 }
 
-fn Rule.depends_on(self, field: F) -> Bool { self is :derived(_, fields) and fields.has(field) }
+fn Rule.depends_on(self, field: F) -> Bool {
+  match self {
+    :derived(_, fields) => fields.has(field)
+    :inherit(_, some(fallback)) => fallback.depends_on(field)
+    else => false
+  }
+}

@@ -185,7 +185,7 @@ pub fn Session.build<F, V, R, E>(
 
   // `Random.below` wouldn't do, since a generated test often gives it the same number twice.
   var plan = Plan<F, V> { stamp: clock.random_id(Int.max_value()) }
-  reference = plan.add_record(self, request)
+  reference = plan.add_record(self, request, parent: none)
   Plan { drafts, cells, counters, shared_records, .. } = take plan
   start = @entries.size
   var answers = List<V?>.filled(cells.size, none)

@@ -17,14 +17,28 @@ type Plan<F: Key + Copy + Owned, V: Copy + Owned> {
   cells: List<Cell<F, V>> = [],
   // The catalog's associations that led to the record that's being planned, outermost first.
   trail: List<Hop<F>> = [],
+  // The fields that are being settled, with their records' outlines. Each waits for the next.
+  waiting: List<(Int, F)> = [],
   // The last number drawn from each counter that this build uses.
   counters: Map<Text, Int> = Map(),
   // The shared records that are among the drafts.
   shared_records: Map<Text, Ref> = Map(),
 }
 
-// A record's winning rules, and the cells of those that have been settled.
-type Outline<F: Key + Copy + Owned, V: Copy + Owned> { factory: Str, winners: Map<F, Winner<F, V>> }
+// A record whose fields are being settled.
+type Outline<F: Key + Copy + Owned, V: Copy + Owned> {
+  factory: Str,
+  // The outline of the record whose fresh association builds it.
+  parent: Int?,
+  // How long the trail was when it was begun.
+  depth: Size,
+  // An inherit has given way to its fallback here, unless the parent has the field.
+  winners: Map<F, Winner<F, V>>,
+}
+
+// How far a field has got. One that's settled has a cell, which it shares with those that inherit
+// it.
+type Progress = untouched | waiting | settled(Int)
 
 // A record that has all it needs apart from the user's functions. It has the cell of each field, in
 // the order to compute them.
@@ -42,10 +56,11 @@ fn Plan.add_record<F, V, R: Copy + Owned>(
   edit self,
   session: Session<F, V, R>,
   request: Request<F, V>,
+  parent: Int?,
 ) -> Ref fails Refusal<F> {
   from session, request
 
-  order = @begin(session, request)
+  order = @begin(session, request, parent)
   fields = @settle_all(session, @outlines.size - 1, order)
   @end(session, fields)
 }
@@ -55,16 +70,27 @@ fn Plan.begin<F, V, R: Copy + Owned>(
   edit self,
   session: Session<F, V, R>,
   request: Request<F, V>,
+  parent: Int?,
 ) -> List<F> fails Refusal<F> {
   from session, request
 
   // Inlined in the recursion, this would take up stack at each link of a chain. So would `end`.
   hint.no_inline()
   factory = session.factories.get(request.factory) else fail :unknown_factory(request.factory)
-  winners = factory.winning_rules(request)
+  var winners = factory.winning_rules(request)
+  for field, edit winner in winners {
+    while winner.rule is :inherit(sought, fallback) and not @has_field(parent, sought) {
+      winner.rule = fallback else fail :nothing_to_inherit(factory.name, field, sought)
+    }
+  }
+
   order = dependencies_first(factory.name, winners)
-  @outlines.push(Outline { factory: request.factory, winners })
+  @outlines.push(Outline { factory: request.factory, parent, depth: @trail.size, winners })
   order
+}
+
+fn Plan.has_field(self, record: Int?, field: F) -> Bool {
+  record is some(at) and @outlines[at].winners.has(field)
 }
 
 // Turns the newest outline into a draft.
@@ -105,32 +131,83 @@ fn Plan.settle<F, V, R: Copy + Owned>(
 ) -> Int fails Refusal<F> {
   from session
 
-  winner = @outlines[record].winners[field]
-  if winner.cell is some(settled) { return settled }
+  edit winner = @outlines[record].winners[field]
+  match winner.progress {
+    :settled(cell) => return cell
+    :waiting => fail @cycle_from(record, field)
+    :untouched => winner.progress = :waiting
+  }
+
+  rule = winner.rule
+  @waiting.push((record, field))
+  cell = @run(session, record, field, rule)
+  _ = @waiting.pop()
+  @outlines[record].winners[field].progress = :settled(cell)
+  cell
+}
+
+fn Plan.run<F, V, R: Copy + Owned>(
+  edit self,
+  session: Session<F, V, R>,
+  record: Int,
+  field: F,
+  rule: Rule<F, V>,
+) -> Int fails Refusal<F> {
+  from session, rule
+
   depth = @trail.size
-  if winner.rule is :one(_) | :many(_) { @enter_association(record, field) }
-  cell: Cell<F, V> = match winner.rule {
+  if rule is :one(_) | :many(_) { @enter_association(record, field) }
+  cell: Cell<F, V> = match rule {
     :value(value) => :given(:value(value))
     :counter(name) => :counter(name, @draw(session, name))
     :derived(formula, dependencies) => :derived(formula, @settle_all(session, record, dependencies))
     // allow(may-not-terminate): overrides nest finitely, and `enter` allows each hop only once.
-    :one(link) => :given(:one(@follow(session, link)))
-    :many(links) => :given(:many(@follow_all(session, links)))
+    :one(link) => :given(:one(@follow(session, record, link)))
+    :many(links) => :given(:many(@follow_all(session, record, links)))
+    :inherit(sought, _) => return @inherit(session, record, sought)
   }
 
   @trail.truncate(depth)
   @cells.push(cell)
-  @outlines[record].winners[field].cell = @cells.size - 1
   @cells.size - 1
 }
 
+// Returns the cell of a field of a record's parent.
+fn Plan.inherit<F, V, R: Copy + Owned>(
+  edit self,
+  session: Session<F, V, R>,
+  record: Int,
+  sought: F,
+) -> Int fails Refusal<F> {
+  from session
+
+  parent = @outlines[record].parent else panic("a record with no parent uses its fallbacks")
+
+  // What the parent builds isn't below the child, so it may use the hop that led to the child.
+  to_child = @trail.split_off(@outlines[parent].depth)
+  cell = @settle(session, parent, sought)
+  @trail.append(to_child)
+  cell
+}
+
+// Names the fields that have been waiting since one that's now needed again.
+fn Plan.cycle_from(self, record: Int, field: F) -> Refusal<F> {
+  hint.no_inline()
+  start = @waiting.find((record, field)) else panic("the field is waiting")
+  :inheritance_cycle(@waiting[start..].map(((at, name)) => (copy @outlines[at].factory, name)))
+}
+
 // Returns the reference for an association, and plans its record if that's new.
-fn Plan.follow<F, V, R: Copy + Owned>(edit self, session: Session<F, V, R>, link: Link<F, V>) -> Ref
-    fails Refusal<F> {
+fn Plan.follow<F, V, R: Copy + Owned>(
+  edit self,
+  session: Session<F, V, R>,
+  record: Int,
+  link: Link<F, V>,
+) -> Ref fails Refusal<F> {
   from session, link
 
   match link {
-    :fresh(request) => @add_record(session, request)
+    :fresh(request) => @add_record(session, request, record)
     :shared(name) => @share(session, name)
     :existing(known) => if session.has(known) { known } else { fail :dangling_reference(known) }
   }
@@ -139,12 +216,13 @@ fn Plan.follow<F, V, R: Copy + Owned>(edit self, session: Session<F, V, R>, link
 fn Plan.follow_all<F, V, R: Copy + Owned>(
   edit self,
   session: Session<F, V, R>,
+  record: Int,
   links: [Link<F, V>],
 ) -> List<Ref> fails Refusal<F> {
   from session, links
 
   var references = List<Ref>()
-  for link in links { references.push(@follow(session, link)) }
+  for link in links { references.push(@follow(session, record, link)) }
 
   references
 }
@@ -157,7 +235,7 @@ fn Plan.share<F, V, R: Copy + Owned>(edit self, session: Session<F, V, R>, name:
   if (session.shared_record(name) else @shared_records.get(name)) is some(known) { return known }
   request = session.shared_requests.get(name) else fail :unknown_shared(name)
   @enter(:by_sharing(name))
-  reference = @add_record(session, request)
+  reference = @add_record(session, request, parent: none)
   _ = @trail.pop()
   @shared_records[name] = reference
   reference

@@ -21,6 +21,10 @@ pub type Refusal<F: Key + Copy + Owned> =
   | dangling_reference(Ref)
   // Associations that each lead to the next. The last leads back to the first.
   | association_cycle(List<Hop<F>>)
+  // A factory, a field with no fallback left, and the field that it sought in a parent.
+  | nothing_to_inherit(Text, F, F)
+  // Factories and fields that each wait for the next. The last waits for the first.
+  | inheritance_cycle(List<(Text, F)>)
 
 // An association, by where it's written in the catalog.
 pub type Hop<F: Key + Copy + Owned> =
@@ -46,6 +50,12 @@ Refusal<F: Key + Copy + Owned + Shown> is Shown {
       :derivation_cycle(factory, fields) => "fields of {factory} form a cycle: {cycle_text(fields)}"
       :dangling_reference(reference) => "{reference} isn't a record of this session"
       :association_cycle(hops) => "associations form a cycle: {cycle_text(hops)}"
+      :nothing_to_inherit(factory, field, sought) =>
+        "{factory}.{field} has no parent with a field {sought} to inherit, and no fallback"
+      :inheritance_cycle(fields) => {
+        names = fields.map(((factory, field)) => "{factory}.{field}")
+        "inheriting forms a cycle: {cycle_text(names)}"
+      }
     }
   }
 }

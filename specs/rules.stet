@@ -74,6 +74,7 @@ spec fn Rule.is_followed(
     :one(link) => content is some(:one(reference)) and link.leads_to(reference, origins, start)
     :many(links) =>
       content is some(:many(references)) and all_lead_to(links, references, origins, start)
+    :inherit(_, _) => true
   }
 }
 

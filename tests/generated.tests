@@ -79,6 +79,7 @@ fn kind_of(refusal: Refusal<Field>) -> Refused {
     :derivation_cycle(_, _) => :derivation
     :association_cycle(_) => :association
     :dangling_reference(_) => :dangling
+    :nothing_to_inherit(_, _, _) | :inheritance_cycle(_) => panic("no generated rule inherits")
     :duplicate_factory(_) | :duplicate_trait(_, _) | :duplicate_shared(_) =>
       panic("not from a build")
   }

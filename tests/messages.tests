@@ -23,6 +23,12 @@ expect message(:derivation_cycle("item", [:tax, :total]))
 expect message(:association_cycle([:by_sharing("ann"), :by_trait("person", "rich", :owner)]))
   == "associations form a cycle: shared ann -> person.owner (trait rich) -> shared ann"
 
+expect message(:nothing_to_inherit("part", :tax, :price))
+  == "part.tax has no parent with a field price to inherit, and no fallback"
+
+expect message(:inheritance_cycle([("box", :parts), ("part", :price), ("box", :total)]))
+  == "inheriting forms a cycle: box.parts -> part.price -> box.total -> box.parts"
+
 expect "{ReadError<Field>.not_a_value(:owner)}" == "owner holds an association, and not a value"
 
 test "a dangling reference is named by its session, factory and position" {

@@ -59,6 +59,7 @@ pub fn Model.build(edit self, request: Request<Field, Int>, depth: Int = 0) -> I
       :one(link) => cells[field] = :one(@position(link, depth))
       :many(links) => cells[field] = :many(links.map(link => @position(link, depth)))
       :derived(_, _) => {}
+      :inherit(_, _) => panic("no generated rule inherits")
     }
   }
 
