@@ -16,7 +16,9 @@ type Plan<F: Key + Copy + Owned, V: Copy + Owned> {
   // What the settled fields will hold. A formula's cell comes after those of its dependencies.
   cells: List<Cell<F, V>> = [],
   // The catalog's associations that led to the record that's being planned, outermost first.
-  trail: List<Hop<F>> = [],
+  trail: List<Visit<F>> = [],
+  // Whether any record so far has used a fallback.
+  has_fallen_back: Bool = false,
   // The fields that are being settled, with their records' outlines. Each waits for the next.
   waiting: List<(Int, F)> = [],
   // The last number drawn from each counter that this build uses.
@@ -39,6 +41,9 @@ type Outline<F: Key + Copy + Owned, V: Copy + Owned> {
 // How far a field has got. One that's settled has a cell, which it shares with those that inherit
 // it.
 type Progress = untouched | waiting | settled(Int)
+
+// One use of an association. `offered` is the fields that its children could inherit.
+type Visit<F: Key + Copy + Owned> { hop: Hop<F>, offered: List<F> = [] }
 
 // A record that has all it needs apart from the user's functions. It has the cell of each field, in
 // the order to compute them.
@@ -81,6 +86,7 @@ fn Plan.begin<F, V, R: Copy + Owned>(
   for field, edit winner in winners {
     while winner.rule is :inherit(sought, fallback) and not @has_field(parent, sought) {
       winner.rule = fallback else fail :nothing_to_inherit(factory.name, field, sought)
+      @has_fallen_back = true
     }
   }
 
@@ -234,29 +240,36 @@ fn Plan.share<F, V, R: Copy + Owned>(edit self, session: Session<F, V, R>, name:
 
   if (session.shared_record(name) else @shared_records.get(name)) is some(known) { return known }
   request = session.shared_requests.get(name) else fail :unknown_shared(name)
-  @enter(:by_sharing(name))
+  @enter(Visit { hop: :by_sharing(name) })
   reference = @add_record(session, request, parent: none)
   _ = @trail.pop()
   @shared_records[name] = reference
   reference
 }
 
-// A rule in the catalog asks for the same thing each time, so one that leads back to itself would
-// never stop. A factory that leads back to itself may well stop, as when a manager has no manager.
-fn Plan.enter(edit self, hop: Hop<F>) fails Refusal<F> {
-  if @trail.find(hop) is some(start) { fail :association_cycle(copy @trail[start..]) }
-  @trail.push(hop)
+// A rule in the catalog builds the same thing each time that it offers the same fields, so one that
+// leads back to that would never stop. A factory that leads back to itself may well stop, as when a
+// manager has no manager.
+fn Plan.enter(edit self, take visit: Visit<F>) fails Refusal<F> {
+  if @trail.find(visit) is some(start) {
+    fail :association_cycle(@trail[start..].map(it => it.hop))
+  }
+
+  @trail.push(visit)
 }
 
 // An override isn't a hop. It's written inside a request, which can't contain itself.
 fn Plan.enter_association(edit self, record: Int, field: F) fails Refusal<F> {
   hint.no_inline()
-  factory = @outlines[record].factory
-  match @outlines[record].winners[field].source {
-    :defaults => @enter(:by_default(factory, field))
-    :from_trait(name) => @enter(:by_trait(factory, name, field))
-    :overrides => {}
+  outline = @outlines[record]
+  hop: Hop<F> = match outline.winners[field].source {
+    :defaults => :by_default(outline.factory, field)
+    :from_trait(name) => :by_trait(outline.factory, name, field)
+    :overrides => return
   }
+
+  // Only a fallback can build less when more is offered, so until one is used, that doesn't matter.
+  @enter(Visit { hop, offered: if @has_fallen_back { outline.winners.keys() } else { [] } })
 }
 
 fn Plan.draw<F, V, R: Copy + Owned>(edit self, session: Session<F, V, R>, counter: Str) -> Int {
