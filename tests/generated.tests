@@ -10,7 +10,7 @@ const trait_names: List<Text> = ["x", "y", "nothing"]
 const shared_names: List<Text> = ["s", "t", "nothing"]
 const field_names: List<Field> = [:id, :price, :tax, :owner, :parts]
 
-type Dice { rng: random.Rng, references: List<Ref> }
+type Dice { rng: random.Rng, references: List<Ref>, may_inherit: Bool }
 
 fn Dice.pick<T: Copy>(edit self, names: [T]) -> T {
   if @rng.below(30) == 0 { names[names.size - 1] } else { names[@rng.below(names.size - 1)] }
@@ -25,6 +25,11 @@ fn Dice.link(edit self, depth: Int) -> Link<Field, Int> {
 }
 
 fn Dice.rule(edit self, depth: Int) -> Rule<Field, Int> {
+  if @may_inherit and @rng.below(3) == 0 {
+    sought = field_names[@rng.below(field_names.size)]
+    return :inherit(sought, if @rng.below(12) == 0 { none } else { @rule(depth) })
+  }
+
   match @rng.below(14) {
     0..=2 => :counter(@pick(trait_names))
     3..=5 => :derived("sum", List.filled_by(@rng.below(3), _ => @pick(field_names)))
@@ -49,6 +54,10 @@ fn Dice.request(edit self, depth: Int) -> Request<Field, Int> {
 fn Dice.factory(edit self, name: Str) -> Factory<Field, Int> {
   var defaults = field_names[..4].map(field => (field, @rule(1)))
   @rng.shuffle(edit defaults)
+
+  // Parents have to differ in their fields, so that a rule is sometimes inherited and sometimes
+  // not.
+  if @may_inherit { defaults.truncate(3 + @rng.below(2)) }
   Factory {
     name,
     defaults,
@@ -79,7 +88,8 @@ fn kind_of(refusal: Refusal<Field>) -> Refused {
     :derivation_cycle(_, _) => :derivation
     :association_cycle(_) => :association
     :dangling_reference(_) => :dangling
-    :nothing_to_inherit(_, _, _) | :inheritance_cycle(_) => panic("no generated rule inherits")
+    :nothing_to_inherit(_, _, _) => :nothing_to_inherit
+    :inheritance_cycle(_) => :inheritance
     :duplicate_factory(_) | :duplicate_trait(_, _) | :duplicate_shared(_) =>
       panic("not from a build")
   }
@@ -109,7 +119,12 @@ fn Call.run(self, edit world: World) -> List<Built<Row>> {
 }
 
 // Makes a call of both, and returns why it was refused, or none if it succeeded.
-fn Branch.compare_call(edit self, call: Call, edit references: List<Ref>) -> Refused? {
+fn Branch.compare_call(
+  edit self,
+  call: Call,
+  may_inherit: Bool,
+  edit references: List<Ref>,
+) -> Refused? {
   var attempt = @model, positions = List<Int>(), next = @model.records.size
   expected: Refused? = {
     for request in call.requests() { positions.push(attempt.build(request)) }
@@ -120,6 +135,13 @@ fn Branch.compare_call(edit self, call: Call, edit references: List<Ref>) -> Ref
   }
 
   results = call.run(edit @world) catch Refusal(refusal) {
+    // The model goes further down an endless chain, where inheriting can bring it to a second
+    // fault.
+    if may_inherit and expected is not none and refusal is :association_cycle(_) {
+      expect @model.never_ends(call.requests()[positions.size])
+      return :association
+    }
+
     expect kind_of(refusal) == expected
     return expected
   }
@@ -152,12 +174,12 @@ fn Branch.compare_state(self, references: [Ref]) {
 // How a call ended, where `refused` is none if it succeeded.
 data Ending { call: Call, is_in_fork: Bool, refused: Refused? }
 
-fn compare_with_model(seed: u64) -> List<Ending> {
+fn compare_with_model(seed: u64, may_inherit: Bool = false) -> List<Ending> {
   var elsewhere = world_of([Factory { name: "a" }]).fork("elsewhere")
   foreign = make_ref(edit elsewhere, Request { factory: "a" })
 
   // All the branches draw from these references, so each is offered the others'.
-  var dice = Dice { rng: random.new(seed), references: [foreign] }
+  var dice = Dice { rng: random.new(seed), references: [foreign], may_inherit }
   catalog = Catalog {
     factories: factory_names[..3].map(name => dice.factory(name)),
     shared: shared_names[..2].map(name => (name, dice.request(1))),
@@ -186,7 +208,7 @@ fn compare_with_model(seed: u64) -> List<Ending> {
     }
 
     at = dice.rng.below(branches.size)
-    refused = branches[at].compare_call(call, edit dice.references)
+    refused = branches[at].compare_call(call, may_inherit, edit dice.references)
     branches[at].compare_state(dice.references)
     endings.push(Ending { call, is_in_fork: at > 0, refused })
   }
@@ -204,6 +226,23 @@ test "the generated builds, batches and forks often succeed, and meet every kind
   in_forks = builds.filter(it => it.is_in_fork)
   for (group, successes) in [(builds, 500), (batches, 100), (in_forks, 200)] {
     expect group.count(it => it.refused is none) > successes
-    for refused in Refused.all { expect group.count(it => it.refused == refused) >= 3 }
+    for refused in Refused.all {
+      count = group.count(it => it.refused == refused)
+      expect if refused is :nothing_to_inherit | :inheritance { count == 0 } else { count >= 3 }
+    }
   }
+}
+
+test "a session whose rules inherit agrees with the model" (seed: u64) {
+  _ = compare_with_model(seed, may_inherit: true)
+}
+
+test "the generated calls that inherit often succeed, and meet every kind of refusal" {
+  endings = List.filled_by(500, seed => compare_with_model(u64(seed), true)).flat_map(it => it)
+  expect endings.count(it => it.refused is none) > 1500
+  for refused in Refused.all { expect endings.count(it => it.refused == refused) >= 20 }
+}
+
+test "an endless chain that hands down a growing sum is refused" {
+  _ = compare_with_model(8389874294753742945, may_inherit: true)
 }
