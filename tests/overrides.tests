@@ -3,7 +3,7 @@ import clock { FakeRandom }
 import factories { Catalog, Factory, Request, Rule, Trait }
 import ./world { Field, Row, World, fresh, make }
 
-type Kind = value | counter | formula | fresh | shared | list
+type Kind = value | counter | formula | fresh | shared | list | inherited
 type Place = top | in_fresh | in_list | in_shared
 
 // Rules with different tags give different values, and use different counters and factories.
@@ -15,6 +15,7 @@ fn rule(kind: Kind, tag: Str) -> Rule<Field, Int> {
     :fresh => fresh(tag)
     :shared => :one(:shared(tag))
     :list => :many([:fresh(Request { factory: tag }), :shared(tag)])
+    :inherited => :inherit(if tag == "winner" { :id } else { :name }, fresh(tag))
   }
 }
 
@@ -29,7 +30,10 @@ fn outcome(
     factories: [
       Factory { name: "winner" },
       Factory { name: "loser" },
-      Factory { name: "box", defaults: [(:parts, :value(0))] },
+      Factory {
+        name: "box",
+        defaults: [(:parts, :value(0)), (:id, :value(1)), (:name, :value(2))],
+      },
       Factory {
         name: "item",
         defaults: [(:tax, in_catalog), (:price, :value(5)), (:total, :derived("sum", [:tax]))],
