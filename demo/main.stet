@@ -1,14 +1,26 @@
-// Supplies a billing system with invoices. Each has new lines, and they all bill one shared
-// customer unless a request says otherwise.
+// Supplies a billing system with invoices. Each has new lines, which inherit its number and its
+// currency. They all bill one shared customer unless a request says otherwise.
 import factories { Catalog, Factory, Fields, Link, Question, Request, Session, Trait }
 
 // The billing system's own records.
 data Customer { name: Text, tax_percent: Int }
-data Line { item: Text, cents: Int }
+data Line { item: Text, cents: Int, currency: Text, invoice_number: Text }
 data Invoice { number: Text, customer: Customer, lines: List<Line>, total: Int }
 
 // The three types that the package asks for.
-type Field = name | tax_percent | item | cents | number | customer | lines | tax | total
+type Field =
+  | name
+  | tax_percent
+  | item
+  | cents
+  | currency
+  | invoice_number
+  | number
+  | customer
+  | lines
+  | tax
+  | total
+
 type Value = text(Text) | amount(Int)
 type Record = customer(Customer) | line(Line) | invoice(Invoice)
 
@@ -31,7 +43,13 @@ fn catalog() -> Catalog<Field, Value> {
       },
       Factory {
         name: "line",
-        defaults: [(:item, :counter("Widget")), (:cents, :value(:amount(1000)))],
+        defaults: [
+          (:item, :counter("Widget")),
+          (:cents, :value(:amount(1000))),
+          // A line that's built on its own uses the fallbacks.
+          (:currency, :inherit(:currency, :value(:text("USD")))),
+          (:invoice_number, :inherit(:number, :value(:text("Unbilled")))),
+        ],
       },
       Factory {
         name: "invoice",
@@ -42,6 +60,7 @@ fn catalog() -> Catalog<Field, Value> {
           (:number, :counter("Invoice")),
           (:customer, :one(:shared("acme"))),
           (:lines, :many([:fresh(Request { factory: "line" })])),
+          (:currency, :value(:text("USD"))),
         ],
         traits: [
           Trait {
@@ -88,7 +107,12 @@ fn as_customer(fields: Inputs) -> Customer {
 }
 
 fn as_line(fields: Inputs) -> Line {
-  Line { item: text(fields, :item), cents: amount(fields, :cents) }
+  Line {
+    item: text(fields, :item),
+    cents: amount(fields, :cents),
+    currency: text(fields, :currency),
+    invoice_number: text(fields, :invoice_number),
+  }
 }
 
 fn text(fields: Inputs, field: Field) -> Text {
@@ -110,6 +134,9 @@ fn print_invoice(edit session: Session<Field, Value, Record>, request: Request<F
   :invoice(invoice) = built.record else panic("the request was for an invoice")
   items = invoice.lines.map(it => it.item).join(" and ")
   Console.print("{invoice.number} bills {invoice.customer.name} {invoice.total} cents for {items}")
+  for it in invoice.lines {
+    Console.print("  {it.item}: {it.cents} {it.currency} cents, on {it.invoice_number}")
+  }
 }
 
 fn main() {
@@ -130,6 +157,13 @@ fn main() {
   print_invoice(edit session, Request {
     factory: "invoice",
     overrides: [(:customer, :one(:fresh(charity)))],
+  })
+
+  // The lines follow the overridden currency.
+  print_invoice(edit session, Request {
+    factory: "invoice",
+    traits: ["large"],
+    overrides: [(:currency, :value(:text("EUR")))],
   })
 
   Console.print("{session.size()} records in all")
