@@ -103,6 +103,10 @@ fn Factory.winning_rules(self, request: Request<F, V>) -> Map<F, Winner<F, V>> f
     every field: F { identical(rule_in(result, field), @rule_for(request, field)) }
   }
 
+  claim if succeeds {
+    every _, winner in result { winner.progress is :untouched }
+  }
+
   // It refuses an unknown trait or field, and nothing else.
   claim (fails :unknown_trait(_, _)) == not @has_traits(request.traits)
   claim succeeds

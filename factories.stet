@@ -10,7 +10,7 @@ import graph
 
 part definitions, fields, finishing, planning, refusals
 part specs/references, specs/rules, specs/sessions, specs/values, specs/winners
-part proofs/batches
+part proofs/answers, proofs/batches, proofs/ledgers, proofs/numbers, proofs/plans, proofs/records
 
 // The records that have been built so far, and the catalog that they're built from.
 pub type Session<F: Key + Copy + Owned, V: Copy + Owned, R: Copy + Owned> {
@@ -61,8 +61,10 @@ type Entry<F: Key + Copy + Owned, V: Copy + Owned, R: Copy + Owned> {
   reference: Ref,
   contents: Map<F, Content<V>>,
   record: R,
-  // The fields that `derive` was asked for, in order.
-  steps: ProofOnly<List<(F, Step<F>)>>,
+  // The fields that `derive` was asked for. An inherited field isn't one of them.
+  steps: ProofOnly<SpecMap<F, Step<F>>>,
+  // The position of the record whose fresh association built it.
+  parent: ProofOnly<Int?>,
 }
 
 // What one request made.
@@ -153,7 +155,7 @@ pub fn Session.build<F, V, R, E>(
   }
 
   // An override of any kind wins, even inside an association's request. After it come the traits,
-  // and then the defaults.
+  // and then the defaults. An inherited field holds what the finished parent does.
   claim if succeeds {
     @answers(request, result) and @follows_rules_from(old @size())
   }
@@ -184,23 +186,60 @@ pub fn Session.build<F, V, R, E>(
   }
 
   // `Random.below` wouldn't do, since a generated test often gives it the same number twice.
-  var plan = Plan<F, V> { stamp: clock.random_id(Int.max_value()) }
-  reference = plan.add_record(self, request, parent: none)
-  Plan { drafts, cells, counters, shared_records, .. } = take plan
+  var plan = Plan<F, V> {
+    stamp: clock.random_id(Int.max_value()),
+    ledger: proof_only(Ledger.after(self)),
+  }
+
+  reference = plan.add_record(self, request, none, proof_only(:fresh(request)))
+  Plan { drafts, cells, counters, shared_records, ledger, .. } = take plan
   start = @entries.size
   var answers = List<V?>.filled(cells.size, none)
-  for draft in drafts {
-    entry = finish(draft, cells, edit answers, @entries, derive, assemble) catch problem {
+  for done, draft in drafts {
+    invariant @entries.size == start + done and identical(@entries[..start], old @entries)
+    invariant are_right(answers, cells, derive, @entries)
+    invariant all_complete(@entries, start, drafts[..done], cells, answers, ledger)
+    invariant every position in start..@entries.size {
+      @entries[position].was_made_by(derive, assemble, @entries[..position])
+    }
+
+    spec before = @entries
+    spec known = answers
+    proof steps_are_asked(ledger, old self, drafts, cells, done)
+    entry = finish(draft, cells, edit answers, @entries, ledger, derive, assemble) catch problem {
       @entries.truncate(start)
       fail problem
     }
 
     @entries.push(entry)
+    proof {
+      answers_stay_right(answers, cells, derive, before, @entries)
+      one_more_is_complete(
+        before,
+        @entries[start + done],
+        start,
+        drafts,
+        done,
+        cells,
+        known,
+        answers,
+        ledger,
+      )
+    }
   }
 
   // Nothing can fail from here on.
   put_all(edit @counters, counters)
   put_all(edit @shared_records, shared_records)
+  @origins = proof_only(ledger.origins)
+  proof {
+    references_are_kept(ledger, old self, drafts, cells, answers, @entries)
+    no_spare_is_stored(ledger, old self, drafts, cells, answers, @entries)
+    numbers_stay_unique(ledger, old self, drafts, cells, answers, @entries, counters, @counters)
+    rules_are_kept(ledger, old self, drafts, cells, answers, self)
+    overrides_follow(self, request, reference.index, start)
+  }
+
   Built {
     record: @entries[reference.index].record,
     reference,

@@ -8,12 +8,37 @@ fn finish<F: Key + Copy + Owned, V: Copy + Owned, R: Copy + Owned, E>(
   cells: [Cell<F, V>],
   edit answers: List<V?>,
   earlier: [Entry<F, V, R>],
+  ledger: ProofOnly<Ledger<F, V>>,
   derive: fn(Question<F, V, R>) -> V fails E,
   assemble: fn(Str, Fields<F, V, R>) -> R fails E,
 ) -> Entry<F, V, R> fails E {
+  proved require are_ordered(cells) and are_right(answers, cells, derive, earlier)
+  proved require draft.asks_for(ledger.steps_of(draft.id), cells)
+  claim if succeeds {
+    are_right(answers, cells, derive, earlier) and keeps_answers(old answers, answers)
+  }
+
+  claim if succeeds { result.completes(draft, cells, answers, ledger) }
+  claim if succeeds { result.was_made_by(derive, assemble, earlier) }
+
   contents = contents_of(draft.fields, cells, edit answers, earlier, derive)
+  proof steps_were_answered(
+    draft,
+    ledger.steps_of(draft.id),
+    contents,
+    cells,
+    answers,
+    derive,
+    earlier,
+  )
   record = assemble(draft.reference.factory, Fields { contents, earlier })
-  Entry { reference: draft.reference, contents, record, steps: proof_only([]) }
+  Entry {
+    reference: draft.reference,
+    contents,
+    record,
+    steps: proof_only(ledger.steps_of(draft.id)),
+    parent: proof_only(ledger.parent_of(draft.id)),
+  }
 }
 
 // Returns what some fields hold. `answers` has what `derive` has said of each cell so far, so that
@@ -25,9 +50,27 @@ fn contents_of<F: Key + Copy + Owned, V: Copy + Owned, R: Copy + Owned, E>(
   earlier: [Entry<F, V, R>],
   derive: fn(Question<F, V, R>) -> V fails E,
 ) -> Map<F, Content<V>> fails E {
+  proved require are_ordered(cells) and are_right(answers, cells, derive, earlier)
+  claim if succeeds {
+    are_right(answers, cells, derive, earlier) and keeps_answers(old answers, answers)
+  }
+
+  claim if succeeds { are_contents(result, fields, cells, answers) }
+  claim if succeeds {
+    every later, answer in answers {
+      if every (_, cell) in fields { cell < later } { identical(answer, (old answers)[later]) }
+    }
+  }
+
   var contents = Map<F, Content<V>>()
   contents.reserve(fields.size)
-  for (field, cell) in fields {
+  for done, (field, cell) in fields {
+    invariant are_right(answers, cells, derive, earlier) and keeps_answers(old answers, answers)
+    invariant are_contents(contents, fields[..done], cells, answers)
+    invariant every later, answer in answers {
+      if every (_, asked) in fields { asked < later } { identical(answer, (old answers)[later]) }
+    }
+
     contents[field] = content_of(cell, cells, edit answers, earlier, derive)
   }
 
@@ -41,6 +84,18 @@ fn content_of<F: Key + Copy + Owned, V: Copy + Owned, R: Copy + Owned, E>(
   earlier: [Entry<F, V, R>],
   derive: fn(Question<F, V, R>) -> V fails E,
 ) -> Content<V> fails E {
+  proved require are_ordered(cells) and are_right(answers, cells, derive, earlier)
+  claim if succeeds {
+    are_right(answers, cells, derive, earlier) and keeps_answers(old answers, answers)
+  }
+
+  claim if succeeds { identical(known_content(cell, cells, answers), some(result)) }
+  claim if succeeds {
+    every later, answer in answers {
+      if cell < later { identical(answer, (old answers)[later]) }
+    }
+  }
+
   if answers[cell] is some(answer) { return :value(answer) }
   value = match cells[cell] {
     :given(content) => return content
@@ -53,6 +108,10 @@ fn content_of<F: Key + Copy + Owned, V: Copy + Owned, R: Copy + Owned, E>(
     }
   }
 
+  spec before = answers
+  spec answer = value
+  prove cells[cell].gives(answer, cells, before, derive, earlier)
   answers[cell] = value
+  proof one_more_is_right(before, answers, cell, answer, cells, derive, earlier)
   :value(value)
 }

@@ -25,6 +25,7 @@ type Plan<F: Key + Copy + Owned, V: Copy + Owned> {
   counters: Map<Text, Int> = Map(),
   // The shared records that are among the drafts.
   shared_records: Map<Text, Ref> = Map(),
+  ledger: ProofOnly<Ledger<F, V>>,
 }
 
 // A record whose fields are being settled.
@@ -36,6 +37,10 @@ type Outline<F: Key + Copy + Owned, V: Copy + Owned> {
   depth: Size,
   // An inherit has given way to its fallback here, unless the parent has the field.
   winners: Map<F, Winner<F, V>>,
+  // Its place in the ledger.
+  id: ProofOnly<Int>,
+  // How much of the trail comes before its oldest ancestor. The rest has no shared record.
+  floor: ProofOnly<Size>,
 }
 
 // How far a field has got. One that's settled has a cell, which it shares with those that inherit
@@ -47,7 +52,7 @@ type Visit<F: Key + Copy + Owned> { hop: Hop<F>, offered: List<F> = [] }
 
 // A record that has all it needs apart from the user's functions. It has the cell of each field, in
 // the order to compute them.
-type Draft<F: Key + Copy + Owned> { reference: Ref, fields: List<(F, Int)> }
+type Draft<F: Key + Copy + Owned> { reference: Ref, fields: List<(F, Int)>, id: ProofOnly<Int> }
 
 // A field's content, or what to ask `derive` for it.
 type Cell<F: Key + Copy + Owned, V: Copy + Owned> =
@@ -62,10 +67,42 @@ fn Plan.add_record<F, V, R: Copy + Owned>(
   session: Session<F, V, R>,
   request: Request<F, V>,
   parent: Int?,
+  origin: ProofOnly<Link<F, V>>,
 ) -> Ref fails Refusal<F> {
   from session, request
 
-  order = @begin(session, request, parent)
+  proved require @is_ready(session) and identical(session.request_of(origin), some(request))
+  proved require if parent is some(record) { @is_at(record) and origin is :fresh(_) }
+
+  // If this record is a shared one, the caller has yet to note that.
+  claim if succeeds {
+    @is_sound(session) and @shares_once(session, result.index) and @extends(old self)
+  }
+
+  claim if succeeds {
+    @drafts.last() is some(draft)
+      and draft.reference == result
+      and draft.id == (old self).ledger.births.size
+      and result.index == session.size() + @drafts.size - 1 == @ledger.origins.size - 1
+      and result.factory == request.factory
+      and identical(@ledger.origins[result.index], origin)
+      and @ledger.positions.get(draft.id) == some(@drafts.size - 1)
+      and @ledger.births.get(draft.id) is some(birth)
+      and identical(birth.origin, origin)
+      and birth.parent == (old self).id_of(parent)
+  }
+
+  claim if succeeds {
+    every at in (old self).drafts.size..@drafts.size - 1 {
+      is_held(@drafts[at].reference, @ledger.tables, @cells)
+    }
+  }
+
+  claim if session.lacks_a_trait(request) { fails :unknown_trait(_, _) }
+
+  order = @begin(session, request, parent, origin)
+
+  // allow(may-not-terminate): overrides nest finitely, `enter` allows each visit only once, and a field is settled once.
   fields = @settle_all(session, @outlines.size - 1, order)
   @end(session, fields)
 }
@@ -76,27 +113,111 @@ fn Plan.begin<F, V, R: Copy + Owned>(
   session: Session<F, V, R>,
   request: Request<F, V>,
   parent: Int?,
+  origin: ProofOnly<Link<F, V>>,
 ) -> List<F> fails Refusal<F> {
   from session, request
+
+  proved require @is_ready(session) and identical(session.request_of(origin), some(request))
+  proved require if parent is some(record) { @is_at(record) and origin is :fresh(_) }
+  claim if succeeds {
+    @is_ready(session) and @keeps(old self) and @is_at(@outlines.size - 1)
+  }
+
+  claim if succeeds {
+    identical(self, Plan {
+      ..old self,
+      outlines: @outlines,
+      ledger: @ledger,
+      has_fallen_back: @has_fallen_back,
+    })
+      and @outlines.last() is some(outline)
+      and identical(@outlines, (old self).outlines + [outline])
+      and outline.id == (old self).ledger.births.size == @ledger.births.size - 1
+      and @ledger.births.last() is some(birth)
+      and identical(birth.origin, origin)
+      and birth.parent == (old self).id_of(parent)
+      and every field, _ in birth.winners { result.has(field) }
+  }
+
+  claim if session.lacks_a_trait(request) { fails :unknown_trait(_, _) }
 
   // Inlined in the recursion, this would take up stack at each link of a chain. So would `end`.
   hint.no_inline()
   factory = session.factories.get(request.factory) else fail :unknown_factory(request.factory)
   var winners = factory.winning_rules(request)
-  for field, edit winner in winners {
-    while winner.rule is :inherit(sought, fallback) and not @has_field(parent, sought) {
-      winner.rule = fallback else fail :nothing_to_inherit(factory.name, field, sought)
-      @has_fallen_back = true
-    }
+  spec offered = offered_by(@ledger.births, @id_of(parent))
+  if fall_back(
+    factory.name,
+    edit winners,
+    if parent is some(at) { @outlines[at].winners } else { none },
+    proof_only(offered),
+  ) {
+    @has_fallen_back = true
   }
 
   order = dependencies_first(factory.name, winners)
-  @outlines.push(Outline { factory: request.factory, parent, depth: @trail.size, winners })
+  spec birth = Birth { origin, parent: @id_of(parent), winners }
+  prove birth.has_right_rules(offered, session)
+  @outlines.push(Outline {
+    factory: request.factory,
+    parent,
+    depth: @trail.size,
+    winners,
+    id: proof_only(@drafts.size + @outlines.size),
+    floor: proof_only(if parent is some(at) { @outlines[at].floor } else { @trail.size }),
+  })
+
+  @ledger = proof_only(@ledger.with_birth(birth))
+  proof all_stay_planned((old self).ledger, @ledger, @cells, @cells)
+  proof one_more_outline(
+    (old self).ledger,
+    birth,
+    (old self).outlines,
+    @outlines[@outlines.size - 1],
+    @drafts,
+    session,
+  )
   order
 }
 
-fn Plan.has_field(self, record: Int?, field: F) -> Bool {
-  record is some(at) and @outlines[at].winners.has(field)
+// Puts its fallback in place of each inherit that the parent can't meet, and returns whether there
+// were any.
+fn fall_back<F: Key + Copy + Owned, V: Copy + Owned>(
+  factory: Str,
+  edit winners: Map<F, Winner<F, V>>,
+  parent: read Map<F, Winner<F, V>>?,
+  offered: ProofOnly<List<F>>,
+) -> Bool fails Refusal<F> {
+  proved require every field: F {
+    offered.has(field) == (parent is some(fields) and fields.has(field))
+  }
+
+  claim if succeeds {
+    every field: F {
+      if (old winners).get(field) is some(written) {
+        winners.get(field) is some(winner)
+          and identical(some(winner.rule), written.rule.in_effect(offered))
+          and winner.progress == written.progress
+      } else {
+        not winners.has(field)
+      }
+    }
+  }
+
+  var has_fallen_back = false
+  for field, edit winner in winners {
+    spec written = winner
+    while winner.rule is :inherit(sought, fallback)
+        and not (parent is some(fields) and fields.has(sought)) {
+      invariant identical(winner.rule.in_effect(offered), written.rule.in_effect(offered))
+      invariant winner.progress == written.progress
+
+      winner.rule = fallback else fail :nothing_to_inherit(factory, field, copy sought)
+      has_fallen_back = true
+    }
+  }
+
+  has_fallen_back
 }
 
 // Turns the newest outline into a draft.
@@ -105,14 +226,29 @@ fn Plan.end<F, V, R: Copy + Owned>(
   session: Session<F, V, R>,
   take fields: List<(F, Int)>,
 ) -> Ref {
+  proved require @is_ready(session)
+  proved require @outlines.last() is some(newest) and @ledger.has_fields(newest.id, fields)
+  claim @is_sound(session) and @shares_once(session, result.index) and @keeps(old self)
+  claim identical(self, Plan { ..old self, outlines: @outlines, ledger: @ledger, drafts: @drafts })
+  claim (old self).outlines.last() is some(newest)
+    and identical(@outlines + [newest], (old self).outlines)
+    and identical(@ledger, (old self).ledger.with_draft(newest.id, (old self).drafts.size))
+    and @drafts.size == (old self).drafts.size + 1
+    and @drafts[@drafts.size - 1].reference == result
+    and @drafts[@drafts.size - 1].id == newest.id
+  claim result.index == session.size() + @drafts.size - 1 == @ledger.origins.size - 1
+
   hint.no_inline()
   outline = @outlines.pop() else panic("the record has been begun")
   index = session.size() + @drafts.size
   reference = Ref { session: session.name, factory: outline.factory, index, stamp: @stamp }
-  @drafts.push(Draft { reference, fields })
+  @ledger = proof_only(@ledger.with_draft(outline.id, @drafts.size))
+  @drafts.push(Draft { reference, fields, id: outline.id })
+  proof all_stay_planned((old self).ledger, @ledger, @cells, @cells)
   reference
 }
 
+// Settles fields in the order listed, and returns each with its cell.
 fn Plan.settle_all<F, V, R: Copy + Owned>(
   edit self,
   session: Session<F, V, R>,
@@ -121,9 +257,24 @@ fn Plan.settle_all<F, V, R: Copy + Owned>(
 ) -> List<(F, Int)> fails Refusal<F> {
   from session
 
+  proved require @is_ready(session) and @is_at(record)
+  claim if succeeds { @is_ready(session) and @extends(old self) }
+  claim if succeeds { @adds_no_spare(old self, []) }
+  claim if succeeds {
+    @ledger.tables.get(@outlines[record].id) is some(table) and lists(result, fields, table.cells)
+  }
+
   var settled = List<(F, Int)>()
   settled.reserve(fields.size)
-  for field in fields { settled.push((field, @settle(session, record, field))) }
+  for done, field in fields {
+    invariant @is_ready(session) and @extends(old self) and @adds_no_spare(old self, [])
+    invariant @ledger.tables.get(@outlines[record].id) is some(table)
+      and lists(settled, fields[..done], table.cells)
+
+    spec before = self
+    settled.push((field, @settle(session, record, field)))
+    proof steps_add_up(old self, before, self, [], [], [])
+  }
 
   settled
 }
@@ -137,6 +288,11 @@ fn Plan.settle<F, V, R: Copy + Owned>(
 ) -> Int fails Refusal<F> {
   from session
 
+  proved require @is_ready(session) and @is_at(record)
+  claim if succeeds { @is_ready(session) and @extends(old self) }
+  claim if succeeds { @adds_no_spare(old self, []) }
+  claim if succeeds { @ledger.cell_of(@outlines[record].id, field) == some(result) }
+
   edit winner = @outlines[record].winners[field]
   match winner.progress {
     :settled(cell) => return cell
@@ -146,12 +302,49 @@ fn Plan.settle<F, V, R: Copy + Owned>(
 
   rule = winner.rule
   @waiting.push((record, field))
+
+  prove @ledger.lists_outlines(@outlines, session)
   cell = @run(session, record, field, rule)
+  spec ran = self
   _ = @waiting.pop()
-  @outlines[record].winners[field].progress = :settled(cell)
+  @note_cell(session, record, field, cell, proof_only(rule))
+  proof all_stay_held(ran.ledger, @ledger, @cells, @cells)
   cell
 }
 
+// Marks a waiting field as settled. The session and the rule are only for its claims.
+fn Plan.note_cell<F, V, R: Copy + Owned>(
+  edit self,
+  session: Session<F, V, R>,
+  record: Int,
+  field: F,
+  cell: Int,
+  rule: ProofOnly<Rule<F, V>>,
+) {
+  proved require @is_ready(session)
+    and @outlines.get(record) is some(outline)
+    and outline.is_waiting(field)
+    and identical(rule_in(@ledger.births[outline.id].winners, field), some(rule))
+    and @ledger.is_planned(rule, outline.id, cell, @cells)
+    and is_unused(step_of(rule, @cells[cell]), @ledger.tables, @counters, session)
+  claim @is_ready(session) and @keeps(old self)
+  claim @ledger.cell_of(@outlines[record].id, field) == some(cell)
+  claim every reference in @cells[cell].references() { is_held(reference, @ledger.tables, @cells) }
+
+  spec before = self
+  spec id = @outlines[record].id
+  spec step = step_of(rule, @cells[cell])
+  @outlines[record].winners[field].progress = :settled(cell)
+  @ledger = proof_only(@ledger.with_field(id, field, cell, step))
+
+  proof {
+    one_more_field(before.ledger, id, field, cell, rule, @drafts, @cells, session)
+    one_more_step(before.ledger, id, field, cell, step, @counters, session)
+    outline_keeps_up(before.ledger, record, field, cell, step, before.outlines, @outlines, session)
+  }
+}
+
+// Returns the cell that a rule gives a field. It's a new one, unless the field is inherited.
 fn Plan.run<F, V, R: Copy + Owned>(
   edit self,
   session: Session<F, V, R>,
@@ -161,20 +354,55 @@ fn Plan.run<F, V, R: Copy + Owned>(
 ) -> Int fails Refusal<F> {
   from session, rule
 
+  proved require @is_ready(session) and @is_at(record)
+  claim if succeeds { @is_ready(session) and @extends(old self) }
+  claim if succeeds {
+    @ledger.is_planned(rule, @outlines[record].id, result, @cells)
+      and is_unused(step_of(rule, @cells[result]), @ledger.tables, @counters, session)
+      and @adds_no_spare(old self, @cells[result].references())
+  }
+
   depth = @trail.size
   if rule is :one(_) | :many(_) { @enter_association(record, field) }
   cell: Cell<F, V> = match rule {
     :value(value) => :given(:value(value))
     :counter(name) => :counter(name, @draw(session, name))
     :derived(formula, dependencies) => :derived(formula, @settle_all(session, record, dependencies))
-    // allow(may-not-terminate): overrides nest finitely, and `enter` allows each hop only once.
     :one(link) => :given(:one(@follow(session, record, link)))
     :many(links) => :given(:many(@follow_all(session, record, links)))
     :inherit(sought, _) => return @inherit(session, record, sought)
   }
 
   @trail.truncate(depth)
+  @add_cell(session, cell)
+}
+
+fn Plan.add_cell<F, V, R: Copy + Owned>(
+  edit self,
+  session: Session<F, V, R>,
+  take cell: Cell<F, V>,
+) -> Int {
+  proved require @is_ready(session)
+  proved require every reference in cell.references() {
+    is_known(reference, session, @drafts, @drafts.size)
+  }
+
+  proved require if cell is :derived(_, inputs) {
+    every (_, input) in inputs { input < @cells.size }
+  }
+
+  claim @is_ready(session) and result == (old self).cells.size
+  claim identical(self, Plan { ..old self, cells: @cells })
+    and identical(@cells, (old self).cells + [old cell])
+  claim every reference: Ref {
+    if is_held(reference, @ledger.tables, (old self).cells) {
+      is_held(reference, @ledger.tables, @cells)
+    }
+  }
+
   @cells.push(cell)
+  proof all_stay_planned(@ledger, @ledger, (old self).cells, @cells)
+  proof all_stay_held(@ledger, @ledger, (old self).cells, @cells)
   @cells.size - 1
 }
 
@@ -186,6 +414,16 @@ fn Plan.inherit<F, V, R: Copy + Owned>(
   sought: F,
 ) -> Int fails Refusal<F> {
   from session
+
+  proved require @is_ready(session) and @is_at(record)
+  claim if succeeds { @is_ready(session) and @extends(old self) }
+  claim if succeeds { @adds_no_spare(old self, []) }
+  claim if succeeds {
+    @ledger.births.get(@outlines[record].id) is some(birth)
+      and birth.parent is some(id)
+      and @ledger.cell_of(id, sought) == some(result)
+      and 0 <= result < @cells.size
+  }
 
   parent = @outlines[record].parent else panic("a record with no parent uses its fallbacks")
 
@@ -212,8 +450,14 @@ fn Plan.follow<F, V, R: Copy + Owned>(
 ) -> Ref fails Refusal<F> {
   from session, link
 
+  proved require @is_ready(session) and @is_at(record)
+  claim if succeeds { @is_ready(session) and @extends(old self) }
+  claim if succeeds { is_known(result, session, @drafts, @drafts.size) }
+  claim if succeeds { @ledger.leads_to(link, result, @outlines[record].id) }
+  claim if succeeds { @adds_no_spare(old self, [result]) }
+
   match link {
-    :fresh(request) => @add_record(session, request, record)
+    :fresh(request) => @add_record(session, request, record, proof_only(link))
     :shared(name) => @share(session, name)
     :existing(known) => if session.has(known) { known } else { fail :dangling_reference(known) }
   }
@@ -227,8 +471,26 @@ fn Plan.follow_all<F, V, R: Copy + Owned>(
 ) -> List<Ref> fails Refusal<F> {
   from session, links
 
+  proved require @is_ready(session) and @is_at(record)
+  claim if succeeds { @is_ready(session) and @extends(old self) }
+  claim if succeeds {
+    every reference in result { is_known(reference, session, @drafts, @drafts.size) }
+  }
+
+  claim if succeeds { @ledger.all_lead_to(links, result, @outlines[record].id) }
+  claim if succeeds { @adds_no_spare(old self, result) }
+
   var references = List<Ref>()
-  for link in links { references.push(@follow(session, record, link)) }
+  for done, link in links {
+    invariant @is_ready(session) and @extends(old self) and @adds_no_spare(old self, references)
+    invariant every reference in references { is_known(reference, session, @drafts, @drafts.size) }
+    invariant @ledger.all_lead_to(links[..done], references, @outlines[record].id)
+
+    spec before = self
+    spec earlier = references
+    references.push(@follow(session, record, link))
+    proof steps_add_up(old self, before, self, earlier, [references[done]], references)
+  }
 
   references
 }
@@ -238,10 +500,18 @@ fn Plan.share<F, V, R: Copy + Owned>(edit self, session: Session<F, V, R>, name:
     fails Refusal<F> {
   from session
 
+  proved require @is_ready(session)
+  claim if succeeds { @is_ready(session) and @extends(old self) }
+  claim if succeeds {
+    is_known(result, session, @drafts, @drafts.size) and is_shared_as(name, result, @ledger.origins)
+  }
+
+  claim if succeeds { @adds_no_spare(old self, [result]) }
+
   if (session.shared_record(name) else @shared_records.get(name)) is some(known) { return known }
   request = session.shared_requests.get(name) else fail :unknown_shared(name)
   @enter(Visit { hop: :by_sharing(name) })
-  reference = @add_record(session, request, parent: none)
+  reference = @add_record(session, request, none, proof_only(:shared(name)))
   _ = @trail.pop()
   @shared_records[name] = reference
   reference

@@ -13,34 +13,29 @@ spec fn Session.follows_rules_from(self, start: Int) -> Bool {
 spec fn Session.follows_rules(self, position: Int, start: Int) -> Bool {
   entry = @entries.get(position) else return false
   origin = @origins.get(position) else return false
-  @asks_for(
-    origin,
-    entry.reference.factory,
-    entry.contents,
-    entry.steps,
-    @origins[..position],
-    start,
-  )
-}
-
-// Whether the request behind `origin` asks for a record of this factory, with these fields.
-spec fn Session.asks_for(
-  self,
-  origin: Link<F, V>,
-  name: Str,
-  contents: Map<F, Content<V>>,
-  steps: [(F, Step<F>)],
-  earlier: [Link<F, V>],
-  start: Int,
-) -> Bool {
   request = @request_of(origin) else return false
   factory = @factories.get(request.factory) else return false
-  name == request.factory and factory.has_traits(request.traits) and every field: F {
-    if factory.rule_for(request, field) is some(rule) {
-      rule.is_followed(field, contents, steps, earlier, start)
-    } else {
-      not contents.has(field) and every (asked, _) in steps { asked != field }
+  entry.reference.factory == request.factory
+    and factory.has_traits(request.traits)
+    and (if entry.parent is some(parent) {
+      origin is :fresh(_) and start <= parent < @entries.size
+    })
+    and every field: F {
+      if factory.rule_for(request, field) is some(written) {
+        written.in_effect(@offered_to(entry).keys()) is some(rule)
+          and @is_followed(rule, field, position, start)
+      } else {
+        not entry.contents.has(field) and not entry.steps.has(field)
+      }
     }
+}
+
+// The final fields of a record's parent. There are none if it has no parent.
+spec fn Session.offered_to(self, entry: Entry<F, V, R>) -> SpecMap<F, Content<V>> {
+  if entry.parent is some(at) and @entries.get(at) is some(parent) {
+    SpecMap.of(parent.contents)
+  } else {
+    SpecMap<F, Content<V>>()
   }
 }
 
@@ -53,49 +48,34 @@ spec fn Session.request_of(self, link: Link<F, V>) -> Request<F, V>? {
   }
 }
 
-// Whether a field holds what its rule says, or has the step that asks `derive` for that.
-spec fn Rule.is_followed(
-  self,
-  field: F,
-  contents: Map<F, Content<V>>,
-  steps: [(F, Step<F>)],
-  origins: [Link<F, V>],
-  start: Int,
-) -> Bool {
-  content = contents.get(field)
-  match self {
-    :value(wanted) => content is some(:value(held)) and identical(held, wanted)
-    :counter(name) => any (asked, step) in steps {
-      asked == field and step is :counter(drawn, _) and drawn == name
-    }
-    :derived(formula, dependencies) => any (asked, step) in steps {
-      asked == field and identical(step, :derived(formula, dependencies))
-    }
-    :one(link) => content is some(:one(reference)) and link.leads_to(reference, origins, start)
-    :many(links) =>
-      content is some(:many(references)) and all_lead_to(links, references, origins, start)
-    :inherit(_, _) => true
+// Whether a record's field holds what a rule says, or has the step that asks `derive` for that.
+spec fn Session.is_followed(self, rule: Rule<F, V>, field: F, position: Int, start: Int) -> Bool {
+  entry = @entries.get(position) else return false
+  content = entry.contents.get(field) else return false
+  match rule {
+    :value(wanted) => content is :value(held) and identical(held, wanted)
+    :counter(name) => entry.steps.get(field) is some(:counter(drawn, _)) and drawn == name
+    :derived(formula, dependencies) =>
+      identical(entry.steps.get(field), some(:derived(formula, dependencies)))
+    :one(link) => content is :one(reference) and @leads_to(link, reference, position, start)
+    :many(links) => content is :many(references)
+      and references.size == links.size
+      and every at, link in links { @leads_to(link, references[at], position, start) }
+    :inherit(sought, _) => identical(@offered_to(entry).get(sought), some(content))
   }
 }
 
-// Whether a reference is one that a link asks for. A fresh record can't come before `start`.
-spec fn Link.leads_to(self, reference: Ref, origins: [Link<F, V>], start: Int) -> Bool {
-  match self {
-    :fresh(_) =>
-      start <= reference.index < origins.size and identical(origins[reference.index], self)
-    :shared(name) => is_shared_as(name, reference, origins)
+// Whether a reference is one that a link of the record at `owner` asks for. A fresh record can't
+// come before `start`, and has that record as its parent.
+spec fn Session.leads_to(self, link: Link<F, V>, reference: Ref, owner: Int, start: Int) -> Bool {
+  match link {
+    :fresh(_) => start <= reference.index
+      and identical(@origins.get(reference.index), some(link))
+      and @entries.get(reference.index) is some(child)
+      and child.parent == some(owner)
+    :shared(name) => is_shared_as(name, reference, @origins)
     :existing(known) => reference == known
   }
-}
-
-spec fn all_lead_to<F: Key + Copy + Owned, V: Copy + Owned>(
-  links: [Link<F, V>],
-  references: [Ref],
-  origins: [Link<F, V>],
-  start: Int,
-) -> Bool {
-  references.size == links.size
-    and every at, link in links { link.leads_to(references[at], origins, start) }
 }
 
 // Whether a record was built to be the shared one of this name.

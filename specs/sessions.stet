@@ -22,10 +22,11 @@ spec fn Session.continues(self, earlier: Session<F, V, R>) -> Bool {
     and earlier.origins.is_prefix_of(@origins)
 }
 
-// Whether a result is a record of this session that was built for a request.
+// Whether a result is a record of this session that was built for a request, with no parent.
 spec fn Session.answers(self, request: Request<F, V>, built: Built<R>) -> Bool {
   @has(built.reference)
     and identical(@entries[built.reference.index].record, built.record)
+    and @entries[built.reference.index].parent is none
     and @origins.get(built.reference.index) is some(:fresh(asked))
     and identical(asked, request)
 }

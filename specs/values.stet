@@ -23,7 +23,7 @@ spec fn Entry.was_made_by<F, V, R, E>(
   assemble: fn(Str, Fields<F, V, R>) -> R fails E,
   earlier: [Entry<F, V, R>],
 ) -> Bool {
-  (every (field, step) in @steps { step.gave(field, @contents, derive, earlier) })
+  (every field, step in @steps { step.gave(field, @contents, derive, earlier) })
     and assemble(@reference.factory, Fields { contents: @contents, earlier }) returns record
     and identical(record, @record)
 }
@@ -54,9 +54,25 @@ spec fn Step.gives<F, V: Copy + Owned, R: Copy + Owned, E>(
       derive(:counter(name, number)) returns value and identical(value, held)
     :derived(formula, dependencies) => any inputs: Map<F, Content<V>> {
       are_inputs(inputs, dependencies, contents)
-        and derive(:derived(formula, Fields { contents: inputs, earlier })) returns value
-        and identical(value, held)
+        and formula_gives(formula, inputs, held, derive, earlier)
     }
+  }
+}
+
+// A formula that a child inherits is run before its own record is reached, so only the first of the
+// earlier records may be there yet. Reading a reference to any other would panic.
+spec fn formula_gives<F: Key + Copy + Owned, V: Copy + Owned, R: Copy + Owned, E>(
+  formula: Str,
+  inputs: Map<F, Content<V>>,
+  held: V,
+  derive: fn(Question<F, V, R>) -> V fails E,
+  earlier: [Entry<F, V, R>],
+) -> Bool {
+  opaque
+
+  any built in 0..=earlier.size {
+    derive(:derived(formula, Fields { contents: inputs, earlier: earlier[..built] })) returns value
+      and identical(value, held)
   }
 }
 
@@ -80,7 +96,7 @@ spec fn numbers_are_unique<F: Key + Copy + Owned, V: Copy + Owned, R: Copy + Own
   opaque
 
   (every entry in entries {
-    numbers_differ(entry.steps) and every (_, step) in entry.steps {
+    numbers_differ(entry.steps) and every _, step in entry.steps {
       if step is :counter(name, number) { number <= (counters.get(name) else 0) }
     }
   })
@@ -89,18 +105,18 @@ spec fn numbers_are_unique<F: Key + Copy + Owned, V: Copy + Owned, R: Copy + Own
     }
 }
 
-spec fn numbers_differ<F: Key + Copy + Owned>(steps: [(F, Step<F>)]) -> Bool {
-  every later, (_, step) in steps {
-    every at in 0..later { not steps[at].1.repeats(step) }
+spec fn numbers_differ<F: Key + Copy + Owned>(steps: SpecMap<F, Step<F>>) -> Bool {
+  every field, step in steps {
+    every another, other in steps { field == another or not step.repeats(other) }
   }
 }
 
 spec fn share_no_number<F: Key + Copy + Owned>(
-  steps: [(F, Step<F>)],
-  others: [(F, Step<F>)],
+  steps: SpecMap<F, Step<F>>,
+  others: SpecMap<F, Step<F>>,
 ) -> Bool {
-  every (_, step) in steps {
-    every (_, other) in others { not step.repeats(other) }
+  every _, step in steps {
+    every _, other in others { not step.repeats(other) }
   }
 }
 

@@ -14,6 +14,15 @@ spec fn Factory.catalog_rule(self, traits: [Text], field: F) -> Rule<F, V>? {
   last_rule(chosen.rules, field) else @catalog_rule(traits[..traits.size - 1], field)
 }
 
+// The rule that's left once each inherit of a field that isn't offered has given way to its
+// fallback, or none if the fallbacks run out.
+spec fn Rule.in_effect(self, offered: [F]) -> Rule<F, V>? {
+  match self {
+    :inherit(sought, fallback) if not offered.has(sought) => (try fallback).in_effect(offered)
+    else => self
+  }
+}
+
 spec fn last_rule<F: Key + Copy + Owned, V: Copy + Owned>(
   rules: [(F, Rule<F, V>)],
   field: F,

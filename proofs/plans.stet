@@ -1,0 +1,233 @@
+// What's true of a plan while it's made. No claim of the package's interface uses these terms.
+
+part of factories
+
+spec fn Ledger.is_sound<F, V, R: Copy + Owned>(
+  self,
+  session: Session<F, V, R>,
+  drafts: [Draft<F>],
+  cells: [Cell<F, V>],
+) -> Bool {
+  @tables.size == @births.size
+    and have_right_rules(@births, session)
+    and @follows_rules(cells)
+    and @lists_drafts(drafts, session)
+    and all_resolve(cells, drafts, session)
+    and are_ordered(cells)
+}
+
+// This leaves out the shared records, since a new one is a draft before it's noted.
+spec fn Plan.is_sound<F, V, R: Copy + Owned>(self, session: Session<F, V, R>) -> Bool {
+  @ledger.is_sound(session, @drafts, @cells)
+    and numbers_are_new(@ledger.tables, @counters, session)
+    and @ledger.births.size == @drafts.size + @outlines.size
+    and @ledger.lists_outlines(@outlines, session)
+}
+
+// Whether the outlines are records that aren't drafts yet, and have got as far as their tables say.
+spec fn Ledger.lists_outlines<F, V, R: Copy + Owned>(
+  self,
+  outlines: [Outline<F, V>],
+  session: Session<F, V, R>,
+) -> Bool {
+  opaque
+
+  (every at, outline in outlines {
+    @births.get(outline.id) is some(birth)
+      and not @positions.has(outline.id)
+      and session.request_of(birth.origin) is some(request)
+      and outline.factory == request.factory
+      and (every field: F {
+        identical(rule_in(outline.winners, field), rule_in(birth.winners, field))
+          and outline.cell_of(field) == @cell_of(outline.id, field)
+      })
+      and outline.floor <= outline.depth
+      and if outline.parent is some(parent) {
+        0 <= parent < at
+          and birth.parent == some(outlines[parent].id)
+          and outline.floor == outlines[parent].floor
+      }
+  })
+    and every later, outline in outlines {
+      every at in 0..later { outlines[at].id < outline.id }
+    }
+}
+
+spec fn Outline.cell_of(self, field: F) -> Int? {
+  if @winners.get(field) is some(winner) and winner.progress is :settled(cell) {
+    cell
+  } else {
+    none
+  }
+}
+
+spec fn Outline.is_waiting(self, field: F) -> Bool {
+  @winners.get(field) is some(winner) and winner.progress is :waiting
+}
+
+// Whether a field of this record may be settled now. No shared record has been begun since it was.
+spec fn Plan.is_at(self, record: Int) -> Bool {
+  outline = @outlines.get(record) else return false
+  outline.floor <= @trail.size
+    and every at in outline.floor..@trail.size { @trail[at].hop is not :by_sharing(_) }
+}
+
+// Whether each shared record before `end` has been noted as the one of its name, and none that's
+// still being planned has.
+spec fn Plan.shares_once<F, V, R: Copy + Owned>(self, session: Session<F, V, R>, end: Int) -> Bool {
+  (every visit in @trail {
+    if visit.hop is :by_sharing(name) { visit.offered.is_empty() and not @shared_records.has(name) }
+  }) and are_noted(@shared_records, @ledger.origins, @drafts, session, end)
+}
+
+spec fn are_noted<F: Key + Copy + Owned, V: Copy + Owned, R: Copy + Owned>(
+  shared_records: Map<Text, Ref>,
+  origins: [Link<F, V>],
+  drafts: [Draft<F>],
+  session: Session<F, V, R>,
+  end: Int,
+) -> Bool {
+  opaque
+
+  (every name, reference in shared_records {
+    not session.shared_records.has(name)
+      and is_shared_as(name, reference, origins)
+      and is_known(reference, session, drafts, drafts.size)
+  })
+    and every position, origin in origins {
+      if session.entries.size <= position < end and origin is :shared(name) {
+        shared_records.get(name) is some(reference) and reference.index == position
+      }
+    }
+}
+
+spec fn Plan.is_ready<F, V, R: Copy + Owned>(self, session: Session<F, V, R>) -> Bool {
+  @is_sound(session) and @shares_once(session, @ledger.origins.size)
+}
+
+// Whether a plan has kept what an earlier one had settled.
+spec fn Plan.keeps(self, earlier: Plan<F, V>) -> Bool {
+  @ledger.extends(earlier.ledger)
+    and earlier.drafts.is_prefix_of(@drafts)
+    and earlier.cells.is_prefix_of(@cells)
+}
+
+// Whether a plan has also finished each record that it began, and is back at the same one.
+spec fn Plan.extends(self, earlier: Plan<F, V>) -> Bool {
+  @keeps(earlier)
+    and identical(@trail, earlier.trail)
+    and still_wait(earlier.outlines, @outlines)
+    and every id in earlier.ledger.births.size..@ledger.births.size { @ledger.positions.has(id) }
+}
+
+spec fn still_wait<F: Key + Copy + Owned, V: Copy + Owned>(
+  before: [Outline<F, V>],
+  after: [Outline<F, V>],
+) -> Bool {
+  before.size == after.size and every at, outline in before {
+    after[at].id == outline.id and after[at].floor == outline.floor and every field: F {
+      if outline.is_waiting(field) { after[at].is_waiting(field) }
+    }
+  }
+}
+
+// Whether each draft since an earlier plan is one of `roots`, or is held by a field.
+spec fn Plan.adds_no_spare(self, earlier: Plan<F, V>, roots: [Ref]) -> Bool {
+  every at in earlier.drafts.size..@drafts.size {
+    roots.has(@drafts[at].reference) or is_held(@drafts[at].reference, @ledger.tables, @cells)
+  }
+}
+
+spec fn Plan.id_of(self, record: Int?) -> Int? { (try @outlines.get(try record)).id }
+
+proof fn steps_add_up<F: Key + Copy + Owned, V: Copy + Owned>(
+  first: Plan<F, V>,
+  second: Plan<F, V>,
+  third: Plan<F, V>,
+  some_roots: [Ref],
+  more: [Ref],
+  roots: [Ref],
+) {
+  require second.extends(first), third.extends(second), identical(roots, some_roots + more)
+  require second.adds_no_spare(first, some_roots), third.adds_no_spare(second, more)
+  claim third.extends(first) and third.adds_no_spare(first, roots)
+
+  all_stay_held(second.ledger, third.ledger, second.cells, third.cells)
+}
+
+proof fn one_more_outline<F: Key + Copy + Owned, V: Copy + Owned, R: Copy + Owned>(
+  ledger: Ledger<F, V>,
+  birth: Birth<F, V>,
+  outlines: [Outline<F, V>],
+  outline: Outline<F, V>,
+  drafts: [Draft<F>],
+  session: Session<F, V, R>,
+) {
+  require ledger.lists_outlines(outlines, session),
+    ledger.lists_drafts(drafts, session),
+    ledger.tables.size == ledger.births.size
+  require outline.id == ledger.births.size,
+    identical(outline.winners, birth.winners),
+    outline.floor <= outline.depth
+  require every _, winner in outline.winners { winner.progress is :untouched }
+  require session.request_of(birth.origin) is some(request) and outline.factory == request.factory
+  require if outline.parent is some(parent) {
+    0 <= parent < outlines.size
+      and birth.parent == some(outlines[parent].id)
+      and outline.floor == outlines[parent].floor
+  }
+
+  claim ledger.with_birth(birth).lists_outlines(outlines + [outline], session)
+
+  prove every older in outlines { 0 <= older.id < outline.id }
+  prove not ledger.positions.has(outline.id)
+}
+
+proof fn one_more_field<F: Key + Copy + Owned, V: Copy + Owned, R: Copy + Owned>(
+  ledger: Ledger<F, V>,
+  id: Int,
+  field: F,
+  cell: Int,
+  rule: Rule<F, V>,
+  drafts: [Draft<F>],
+  cells: [Cell<F, V>],
+  session: Session<F, V, R>,
+) {
+  require ledger.is_sound(session, drafts, cells), ledger.is_planned(rule, id, cell, cells)
+  require 0 <= id < ledger.births.size, ledger.cell_of(id, field) is none
+  require identical(rule_in(ledger.births[id].winners, field), some(rule))
+
+  spec after = ledger.with_field(id, field, cell, step_of(rule, cells[cell]))
+  claim after.extends(ledger) and after.is_sound(session, drafts, cells)
+
+  prove not ledger.tables[id].steps.has(field)
+  prove after.extends(ledger)
+  all_stay_planned(ledger, after, cells, cells)
+  prove after.follows_rules(cells)
+  prove after.lists_drafts(drafts, session)
+}
+
+proof fn outline_keeps_up<F: Key + Copy + Owned, V: Copy + Owned, R: Copy + Owned>(
+  ledger: Ledger<F, V>,
+  record: Int,
+  field: F,
+  cell: Int,
+  step: Step<F>?,
+  before: [Outline<F, V>],
+  after: [Outline<F, V>],
+  session: Session<F, V, R>,
+) {
+  require ledger.lists_outlines(before, session), ledger.tables.size == ledger.births.size
+  require 0 <= record < before.size == after.size,
+    identical(after, before.with_item_at(record, after[record]))
+  require identical(after[record], Outline { ..before[record], winners: after[record].winners })
+  require every other: F {
+    identical(rule_in(after[record].winners, other), rule_in(before[record].winners, other))
+      and after[record].cell_of(other)
+        == if other == field { some(cell) } else { before[record].cell_of(other) }
+  }
+
+  claim ledger.with_field(before[record].id, field, cell, step).lists_outlines(after, session)
+
+  prove every at, outline in before { at == record or outline.id != before[record].id }
+}
