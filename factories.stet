@@ -160,6 +160,11 @@ pub fn Session.build<F, V, R, E>(
     @answers(request, result) and @follows_rules_from(old @size())
   }
 
+  // A child never disagrees with its parent. This doesn't use `in_effect`, so it also checks that.
+  claim if succeeds {
+    every position in old @size()..@size() { @agrees_with_parent(position) }
+  }
+
   // Derived fields, and your record itself, are made from final values.
   claim if succeeds { @uses_final_values_from(old @size(), derive, assemble) }
 
@@ -238,6 +243,7 @@ pub fn Session.build<F, V, R, E>(
     numbers_stay_unique(ledger, old self, drafts, cells, answers, @entries, counters, @counters)
     rules_are_kept(ledger, old self, drafts, cells, answers, self)
     overrides_follow(self, request, reference.index, start)
+    children_agree(self, start)
   }
 
   Built {

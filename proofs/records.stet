@@ -372,3 +372,11 @@ proof fn last_rule_is_last<F: Key + Copy + Owned, V: Copy + Owned>(
 
   if position < rules.size - 1 { last_rule_is_last(rules[..rules.size - 1], position) }
 }
+
+proof fn children_agree<F: Key + Copy + Owned, V: Copy + Owned, R: Copy + Owned>(
+  session: Session<F, V, R>,
+  start: Int,
+) {
+  require start >= 0, session.follows_rules_from(start)
+  claim every position in start..session.entries.size { session.agrees_with_parent(position) }
+}

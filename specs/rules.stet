@@ -30,6 +30,22 @@ spec fn Session.follows_rules(self, position: Int, start: Int) -> Bool {
     }
 }
 
+// Whether a record holds the same as its parent, wherever its rule names a field that the parent
+// has.
+spec fn Session.agrees_with_parent(self, position: Int) -> Bool {
+  child = @entries.get(position) else return false
+  at = child.parent else return true
+  parent = @entries.get(at) else return false
+  some(:fresh(request)) = @origins.get(position) else return false
+  factory = @factories.get(request.factory) else return false
+  every field: F {
+    if factory.rule_for(request, field) is some(:inherit(sought, _))
+        and parent.contents.has(sought) {
+      identical(child.contents.get(field), parent.contents.get(sought))
+    }
+  }
+}
+
 // The final fields of a record's parent. There are none if it has no parent.
 spec fn Session.offered_to(self, entry: Entry<F, V, R>) -> SpecMap<F, Content<V>> {
   if entry.parent is some(at) and @entries.get(at) is some(parent) {
