@@ -278,6 +278,7 @@ pub fn build_all<F: Key + Copy + Owned, V: Copy + Owned, R: Copy + Owned, E>(
 
   var updated = session, built = List<Built<R>>()
   for done, request in requests {
+    // What each build claims of its own records holds of the batch so far.
     invariant updated.follows_rules_from(start) and updated.has_no_spare_from(start, built)
 
     spec before = updated

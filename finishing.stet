@@ -64,13 +64,7 @@ fn contents_of<F: Key + Copy + Owned, V: Copy + Owned, R: Copy + Owned, E>(
 
   var contents = Map<F, Content<V>>()
   contents.reserve(fields.size)
-  for done, (field, cell) in fields {
-    invariant are_right(answers, cells, derive, earlier) and keeps_answers(old answers, answers)
-    invariant are_contents(contents, fields[..done], cells, answers)
-    invariant every later, answer in answers {
-      if every (_, asked) in fields { asked < later } { identical(answer, (old answers)[later]) }
-    }
-
+  for (field, cell) in fields {
     contents[field] = content_of(cell, cells, edit answers, earlier, derive)
   }
 
@@ -110,7 +104,6 @@ fn content_of<F: Key + Copy + Owned, V: Copy + Owned, R: Copy + Owned, E>(
 
   spec before = answers
   spec answer = value
-  prove cells[cell].gives(answer, cells, before, derive, earlier)
   answers[cell] = value
   proof one_more_is_right(before, answers, cell, answer, cells, derive, earlier)
   :value(value)

@@ -401,8 +401,6 @@ fn Plan.add_cell<F, V, R: Copy + Owned>(
   }
 
   @cells.push(cell)
-  proof all_stay_planned(@ledger, @ledger, (old self).cells, @cells)
-  proof all_stay_held(@ledger, @ledger, (old self).cells, @cells)
   @cells.size - 1
 }
 

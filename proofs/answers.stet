@@ -100,15 +100,6 @@ proof fn one_more_is_right<F: Key + Copy + Owned, V: Copy + Owned, R: Copy + Own
   require cells[cell].gives(answer, cells, before, derive, earlier)
   require identical(after, before.with_item_at(cell, some(answer)))
   claim are_right(after, cells, derive, earlier)
-
-  prove keeps_answers(before, after)
-  prove every at, known in after {
-    if known is some(held) { cells[at].gives(held, cells, after, derive, earlier) }
-  } by {
-    if known is some(held) {
-      still_gives(cells[at], held, cells, before, after, derive, earlier, earlier)
-    }
-  }
 }
 
 proof fn answers_stay_right<F: Key + Copy + Owned, V: Copy + Owned, R: Copy + Owned, E>(
@@ -120,42 +111,6 @@ proof fn answers_stay_right<F: Key + Copy + Owned, V: Copy + Owned, R: Copy + Ow
 ) {
   require are_right(answers, cells, derive, earlier), earlier.is_prefix_of(later)
   claim are_right(answers, cells, derive, later)
-
-  prove every at, known in answers {
-    if known is some(held) { cells[at].gives(held, cells, answers, derive, later) }
-  } by {
-    if known is some(held) {
-      still_gives(cells[at], held, cells, answers, answers, derive, earlier, later)
-    }
-  }
-}
-
-// More answers and more records don't change what a cell gives.
-proof fn still_gives<F: Key + Copy + Owned, V: Copy + Owned, R: Copy + Owned, E>(
-  cell: Cell<F, V>,
-  held: V,
-  cells: [Cell<F, V>],
-  before: [V?],
-  after: [V?],
-  derive: fn(Question<F, V, R>) -> V fails E,
-  earlier: [Entry<F, V, R>],
-  later: [Entry<F, V, R>],
-) {
-  require keeps_answers(before, after), earlier.is_prefix_of(later)
-  require cell.gives(held, cells, before, derive, earlier)
-  claim cell.gives(held, cells, after, derive, later)
-
-  if cell is :derived(formula, dependencies) {
-    prove every inputs: Map<F, Content<V>> {
-      if are_contents(inputs, dependencies, cells, before)
-          and formula_gives(formula, inputs, held, derive, earlier) {
-        are_contents(inputs, dependencies, cells, after)
-          and formula_gives(formula, inputs, held, derive, later)
-      }
-    } by {
-      prove every built in 0..=earlier.size { identical(earlier[..built], later[..built]) }
-    }
-  }
 }
 
 proof fn steps_were_answered<F: Key + Copy + Owned, V: Copy + Owned, R: Copy + Owned, E>(
@@ -178,7 +133,6 @@ proof fn steps_were_answered<F: Key + Copy + Owned, V: Copy + Owned, R: Copy + O
       }
     }
   } by {
-    contents_match(contents, draft.fields, table, cells, answers)
     step_was_answered(step, field, table, contents, cells, answers, derive, earlier)
   }
 }

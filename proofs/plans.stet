@@ -178,9 +178,6 @@ proof fn one_more_outline<F: Key + Copy + Owned, V: Copy + Owned, R: Copy + Owne
   }
 
   claim ledger.with_birth(birth).lists_outlines(outlines + [outline], session)
-
-  prove every older in outlines { 0 <= older.id < outline.id }
-  prove not ledger.positions.has(outline.id)
 }
 
 proof fn one_more_field<F: Key + Copy + Owned, V: Copy + Owned, R: Copy + Owned>(

@@ -55,7 +55,6 @@ proof fn steps_are_asked<F: Key + Copy + Owned, V: Copy + Owned, R: Copy + Owned
   require ledger.is_sound(before, drafts, cells), 0 <= at < drafts.size
   claim drafts[at].asks_for(ledger.steps_of(drafts[at].id), cells)
 
-  draft_is_listed(ledger, before, drafts, cells, at)
   spec table = ledger.tables[drafts[at].id]
   prove every field, step in table.steps { step.is_asked(field, table.cells, cells) }
 }
@@ -246,7 +245,6 @@ proof fn record_keeps_rules<F: Key + Copy + Owned, V: Copy + Owned, R: Copy + Ow
   spec entry = after.entries[start + at]
   spec offered = offered_by(ledger.births, birth.parent)
   prove birth.has_right_rules(offered, before)
-  prove if birth.parent is some(parent) { 0 <= parent < id and birth.origin is :fresh(_) }
   if birth.parent is some(parent) {
     entry_matches(ledger, before, drafts, cells, answers, after.entries, parent)
   }
