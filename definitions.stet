@@ -114,6 +114,7 @@ fn Factory.winning_rules(self, request: Request<F, V>) -> Map<F, Winner<F, V>> f
       and every (field, _) in request.overrides { @can_override(request, field) })
 
   var winners = Map<F, Winner<F, V>>()
+  winners.reserve(@defaults.size)
   for done, (field, rule) in @defaults {
     invariant every other: F {
       identical(rule_in(winners, other), last_rule(@defaults[..done], other))
