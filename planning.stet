@@ -3,8 +3,6 @@
 
 part of factories
 
-import hint
-
 // What a build will add to the session.
 type Plan<F: Key + Copy + Owned, V: Copy + Owned> {
   // What tells this build's references from those of any other.
@@ -62,7 +60,8 @@ type Cell<F: Key + Copy + Owned, V: Copy + Owned> =
   | derived(Text, List<(F, Int)>)
 
 // Plans a record, after the records that it needs, and returns the reference that it will have.
-fn Plan.add_record<F, V, R: Copy + Owned>(
+// This and `settle_all` are inline to save stack at each link of a chain of associations.
+inline fn Plan.add_record<F, V, R: Copy + Owned>(
   edit self,
   session: Session<F, V, R>,
   request: Request<F, V>,
@@ -102,7 +101,6 @@ fn Plan.add_record<F, V, R: Copy + Owned>(
 
   order = @begin(session, request, parent, origin)
 
-  // allow(may-not-terminate): overrides nest finitely, `enter` allows each visit only once, and a field is settled once.
   fields = @settle_all(session, @outlines.size - 1, order)
   @end(session, fields)
 }
@@ -141,8 +139,6 @@ fn Plan.begin<F, V, R: Copy + Owned>(
 
   claim if session.lacks_a_trait(request) { fails :unknown_trait(_, _) }
 
-  // Inlined in the recursion, this would take up stack at each link of a chain. So would `end`.
-  hint.no_inline()
   factory = session.factories.get(request.factory) else fail :unknown_factory(request.factory)
   var winners = factory.winning_rules(request)
   spec offered = offered_by(@ledger.births, @id_of(parent))
@@ -238,7 +234,6 @@ fn Plan.end<F, V, R: Copy + Owned>(
     and @drafts[@drafts.size - 1].id == newest.id
   claim result.index == session.size() + @drafts.size - 1 == @ledger.origins.size - 1
 
-  hint.no_inline()
   outline = @outlines.pop() else panic("the record has been begun")
   index = session.size() + @drafts.size
   reference = Ref { session: session.name, factory: outline.factory, index, stamp: @stamp }
@@ -249,7 +244,7 @@ fn Plan.end<F, V, R: Copy + Owned>(
 }
 
 // Settles fields in the order listed, and returns each with its cell.
-fn Plan.settle_all<F, V, R: Copy + Owned>(
+inline fn Plan.settle_all<F, V, R: Copy + Owned>(
   edit self,
   session: Session<F, V, R>,
   record: Int,
@@ -272,6 +267,8 @@ fn Plan.settle_all<F, V, R: Copy + Owned>(
       and lists(settled, fields[..done], table.cells)
 
     spec before = self
+
+    // allow(may-not-terminate): overrides nest finitely, `enter` allows each visit only once, and a field is settled once.
     settled.push((field, @settle(session, record, field)))
     proof steps_add_up(old self, before, self, [], [], [])
   }
@@ -434,7 +431,6 @@ fn Plan.inherit<F, V, R: Copy + Owned>(
 
 // Names the fields that have been waiting since one that's now needed again.
 fn Plan.cycle_from(self, record: Int, field: F) -> Refusal<F> {
-  hint.no_inline()
   start = @waiting.find((record, field)) else panic("the field is waiting")
   :inheritance_cycle(@waiting[start..].map(((at, name)) => (copy @outlines[at].factory, name)))
 }
@@ -528,7 +524,6 @@ fn Plan.enter(edit self, take visit: Visit<F>) fails Refusal<F> {
 
 // An override isn't a hop. It's written inside a request, which can't contain itself.
 fn Plan.enter_association(edit self, record: Int, field: F) fails Refusal<F> {
-  hint.no_inline()
   outline = @outlines[record]
   hop: Hop<F> = match outline.winners[field].source {
     :defaults => :by_default(outline.factory, field)
