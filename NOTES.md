@@ -20,7 +20,7 @@ None.
 - An override is refused if the factory never sets its field and no formula depends on it. A fallback's formula counts as one, used or not. A child that inherits the field doesn't.
 - A factory may be associated with itself, as long as the chain ends, even if it only ends because a record inherits what an earlier one fell back on. Only the stack limits a chain's length, and 50,000 links fit.
 - Numbers are drawn, and associations built, in the order that their fields are first named: in the defaults, then the traits, then the overrides. An inherited field takes its turn among them, and a fallback that's used takes the turn that it would as a plain rule.
-- If a child inherits a field that hasn't had its turn, it's settled at that moment, after its dependencies in the order listed. It's settled once, however many children inherit it.
+- If a child inherits a field that hasn't had its turn, it's settled at that moment, after its dependencies in the order listed. It's settled once, however many children inherit it. Only the stack limits how many formulas deep its dependencies go, and 50,000 fit.
 - A record's parent is the record whose fresh association builds it. One that I ask for directly has none, and nor has a shared record. Only the direct parent is looked at.
 - With no field to inherit and no fallback, the build is refused. If the fallbacks are themselves inherits, the refusal names the last field sought.
 - A child can't inherit something that waits for that child. That's refused as a cycle, which is listed from the field that was reached twice.

@@ -1,5 +1,5 @@
 # factories
-Factories for test data. A test names the few fields that it cares about, and a factory fills in the rest from defaults, traits, counters, derived fields and associations.
+Factories for test data. A test names the few fields that it cares about, and a factory fills in the rest from defaults, traits, counters, derived fields, associations and inherited fields.
 
 Add the package with `stet add PATH/TO/THIS/FOLDER test/factories`, and write `may use Random` below its entry in package.stet. You bring a type for field names, one for values and one for records, and two functions:
 
@@ -63,7 +63,7 @@ test "a guard's health follows the level that the test sets" {
 For several kinds of values and records, use variants, as the invoices in demo/main.stet do.
 
 ## Rules
-Defaults, traits and overrides are all lists of a field and a rule. Overrides beat traits, a later trait in the request beats an earlier one, and traits beat defaults. A rule that loses is never run, so it draws no number and builds no record. You can override any field that a default or a trait sets, or that a formula depends on.
+Defaults, traits and overrides are all lists of a field and a rule. Overrides beat traits, a later trait in the request beats an earlier one, and traits beat defaults. A rule that loses is never run, so it draws no number and builds no record. You can override any field that a default or a trait sets, or that a formula depends on, even one in a fallback.
 
 | Rule | The field holds |
 |-|-|
@@ -72,12 +72,62 @@ Defaults, traits and overrides are all lists of a field and a rule. Overrides be
 | `:derived(formula, fields)` | What `derive` makes of those fields, once they're final. It can't see any others. |
 | `:one(link)` | A reference to a record. |
 | `:many(links)` | A list of references. |
+| `:inherit(field, fallback)` | What that field holds in the record's parent, or else what the fallback gives. |
 
 | Link | It points to |
 |-|-|
 | `:fresh(request)` | A new record each time. |
 | `:shared(name)` | The catalog's shared record of that name, built on first use. |
 | `:existing(reference)` | A record that this session has built, such as `guard.reference`. |
+
+## Inheriting
+A record's parent is the record whose `:fresh` link builds it. Here each line has its invoice's id and currency:
+
+```stet
+import test/factories { Catalog, Factory, Link, Request, Session }
+
+type Field = id | invoice_id | currency | lines
+
+test "lines follow their invoice" {
+  line: Link<Field, Text> = :fresh(Request { factory: "line" })
+  var session = Session<Field, Text, Text>.new("billing", Catalog {
+    factories: [
+      Factory {
+        name: "invoice",
+        defaults: [
+          (:lines, :many([line, line])),
+          (:id, :counter("invoices")),
+          (:currency, :value("USD")),
+        ],
+      },
+      Factory {
+        name: "line",
+        defaults: [
+          (:invoice_id, :inherit(:id, :value("unbilled"))),
+          (:currency, :inherit(:currency, none)),
+        ],
+      },
+    ],
+  })
+
+  invoice = session.build(
+    Request { factory: "invoice", overrides: [(:currency, :value("EUR"))] },
+    question => if question is :counter(_, number) { "#{number}" } else { panic("no formulas") },
+    (factory, fields) => {
+      id = fields.value(if factory == "line" { :invoice_id } else { :id })
+      "{factory} {id} {fields.value(:currency)}"
+    },
+  )
+
+  expect invoice.record == "invoice #1 EUR"
+  expect invoice.associated == ["line #1 EUR", "line #1 EUR"]
+}
+```
+
+- **The child holds the parent's final content,** whatever rule gave it and wherever it's declared. An association comes as the same references, and builds nothing more. The child's formulas see what it inherited, and the parent's can still read the finished children.
+- **The fallback is the field's rule if there's no parent, or it lacks the field.** It can be any rule, even another inherit. If it's `none`, the build is refused. A record that you ask for directly has no parent, and nor has a shared one. Only the direct parent is looked at.
+- **The parent's field is settled once,** however many children inherit it. If it hasn't had its turn when a child needs it, it's settled then, after its dependencies in the order listed.
+- **A child can't inherit something that waits for it,** such as the list that holds it, or a total over that list. That's refused as a cycle, which an override can break.
 
 ## Calls
 | Call | What it does |
@@ -92,14 +142,16 @@ Defaults, traits and overrides are all lists of a field and a rule. Overrides be
 | `fields.reference(f)`, `record(f)`, `linked(f)` | Follow a `:one` to its reference, its record or its fields. |
 | `fields.references(f)`, `records(f)`, `all_linked(f)` | Do the same for a `:many`. |
 
-A build fails with a `Refusal` for a cycle, a dangling reference, a missing dependency, or an unknown factory, trait, shared record or overridden field. `build` finds these before it calls either of your functions. Your functions' own failures pass through, as does a `ReadError` if they ask for a field that they can't see.
+A build fails with a `Refusal` for a cycle, a dangling reference, a missing dependency, a field with nothing to inherit, or an unknown factory, trait, shared record or overridden field. `build` finds these before it calls either of your functions. Your functions' own failures pass through, as does a `ReadError` if they ask for a field that they can't see.
 
 A reference works in the session that built its record, and in the copies, forks and batches made from that session afterward. Any other refuses it, even if it has the same name. For this, each build puts a hidden random stamp in its references. So two sessions that make the same calls give unequal references, with the same `index`. If you fake `Random` so that it repeats, give your sessions different names.
+
+Only the references in associations are checked. One inside a value of your own, whether it's in a `:value` or returned by `derive`, is stored even if it's another session's.
 
 ## What's proved
 Of every session, including a fork:
 - Every reference that an association stores points to an earlier record of the session.
-- No two of its fields were given the same number by the same counter.
+- No two of its fields drew the same number from the same counter. An inherited field shares its parent's value.
 - A shared record is built at most once, and is in the session.
 
 Of every record that `build` or `build_all` adds, including those built for associations:
@@ -107,6 +159,7 @@ Of every record that `build` or `build_all` adds, including those built for asso
   - A value or an existing record is stored as you gave it.
   - A fresh link points to a record that this call built from that link's request, and a shared link to the session's record of that name. A list has one reference for each link, in order.
   - A counter or a formula gives what your `derive` returned for it.
+- **An inherited field holds what the finished parent does,** if the parent has the field sought. Otherwise it follows its fallback, and a build that would need a missing one doesn't succeed. A record built by a fresh link has the link's owner as its parent. One that you asked for has none, and nor has a shared one.
 - **There's no spare record.** You asked for it, or a rule that won points to it.
 - **A derived field sees final values.** `derive` is given just the declared dependencies, as the finished record holds them. The record is what `assemble` makes of all its final fields.
 - **Its factory and traits exist,** so an unknown trait is refused in any request that a winning rule builds. If it's in the request that you pass to `build`, for a factory that exists, the refusal is `unknown_trait`.
@@ -119,7 +172,7 @@ Of the calls:
 
 ### Where the proofs stop
 - They aren't checked for your types. `build` is checked for Int and the demo's types, `fork` and `build_all` for Int, and `Session.new` for the demo's types.
-- They cover a `derive` and an `assemble` that have no effects. A `derive` that uses `Random` is only tested.
+- They cover a `derive` and an `assemble` that have no effects. A `derive` that uses `Random` is only tested, and so is that a child still matches its parent when `derive` answers differently each time.
 - They say that a stored reference matches one of the session's records. That no other record matches it rests on its random stamp, and is only tested.
 - They don't say that a build succeeds, ends, or never panics.
 - They're about what the session stores and what your functions are passed. Reading that through `get`, `records` or the methods of `Fields` is only tested.
@@ -130,12 +183,15 @@ The claims are in factories.stet, and their terms are in specs/.
 Random catalogs, requests, batches and forks are compared with a slow, plain model. That and the examples cover:
 - that a sound request is built, and that an unsound one is refused for the right reason
 - that a cycle or a missing dependency is refused. For derived fields, this is proved only of the helper that orders them
+- that an endless association or a cycle of inheriting is refused, and that a chain that ends is built
+- that `derive` is asked just once for a field, however many children inherit it
 - that a missing dependency can be supplied by an override
 - that two fresh links never get the same record
-- that counters start at 1 and skip no number, and the order in which numbers are drawn and associations built
+- that counters start at 1 and skip no number, and the order in which numbers are drawn, associations built and inherited fields settled
 - that a reference never finds another session's record, whether that's a copy, a fork, a batch's or a new one of the same name
-- that `build` refuses before it calls your functions, and never runs a rule that lost
+- that `build` refuses before it calls your functions, and never runs a rule that lost or an unused fallback
 - the `associated` records in a batch's results
+- that a list of 100,000 inheriting lines is built, and a chain of 50,000 associations fits on the stack
 
 ## What's checked at run time
 Each `:existing` reference that a build follows is checked against the session, and refused if it isn't one of its own. Lookups inside the package keep their guards, and panic if a bug of its own makes one miss.
