@@ -1,17 +1,18 @@
 # Notes
 
 ## Open questions
-None.
+- **Should setting a counter let it give a number again?** The ticket allows any number in range, "whatever its setup has built", but rule 6 forbids a repeat, and the ticket doesn't lift it. So rule 6 wins, just where they clash: setting a counter to a number that it has given is refused, and so is a build that counts up to one. That build could skip the given numbers instead, but the counter would then stop counting up by one without a word.
 
 ## Rules that must always hold
 1. What I set in a test is what I get. My override beats every trait, default, counter, derivation and inherited field, whether it's on the parent or on the child.
 2. When I override an association, no spare record is built.
 3. A derived field sees the final values of the fields that it depends on, in whatever order they were declared.
 4. Every reference points to a record that was built earlier in the same session, and it's the record that the reference was made for.
-5. Cycles, unknown traits and dangling references are refused, and a build that fails leaves my session exactly as it was.
+5. Cycles, unknown traits and dangling references are refused. A call that's refused, or a build that fails, leaves my session exactly as it was, including the number that each counter gives next.
 6. A counter never gives the same number twice in a session.
 7. A shared record is built once in a session, and everything that asks for it gets that one.
 8. An inherited field holds exactly what that field holds in the finished parent, even if my function answers differently each time it's called.
+9. Setting a counter changes no record, no other counter and no other session.
 
 ## Other rules
 - If one list of rules names a field twice, the last wins, so `common + [special]` works.
@@ -25,5 +26,7 @@ None.
 - With no field to inherit and no fallback, the build is refused. If the fallbacks are themselves inherits, the refusal names the last field sought.
 - A child can't inherit something that waits for that child. That's refused as a cycle, which is listed from the field that was reached twice.
 - Counters belong to the session, so factories that name the same one share it. A counter doesn't skip a number that an override used.
-- A fork starts with its session's counters and shared records, so rules 6 and 7 cover the records that it inherits. After that the two are separate: they may give the same number, and each builds its own copy of a shared record that neither had.
+- I can set the number that a counter gives next, from 1 to 1,000,000,000,000,000,000, even if the catalog doesn't name the counter. It then reads one less, and counts up by one, past that limit if need be. The latest setting counts.
+- A counter may be set back to any number that it hasn't given. One that it was only set to or jumped over, or that a failed build drew, hasn't been given. If a number is both out of range and given, it's refused as out of range.
+- A fork starts with its session's counters, as they were set, and its shared records, so rules 6 and 7 cover the records that it inherits. After that the two are separate: they may give the same number, and each builds its own copy of a shared record that neither had.
 - An override may change a field's kind, as from an association to a value, and may point to a record of any factory.
