@@ -24,7 +24,8 @@ pub data Trait<F: Key + Copy + Owned, V: Copy + Owned> { name: Text, rules: List
 pub type Rule<F: Key + Copy + Owned, V: Copy + Owned> =
   | value(V)
   // The next number of the counter with this name, which your `derive` turns into a value. Counters
-  // start at 1, and all of a session's fields that name the same one draw from it.
+  // start at 1 unless they're set, and all of a session's fields that name the same one draw from
+  // it.
   | counter(Text)
   // The name of a formula that your `derive` knows, and the fields that it depends on.
   | derived(Text, List<F>)

@@ -18,7 +18,10 @@ pub type Session<F: Key + Copy + Owned, V: Copy + Owned, R: Copy + Owned> {
   factories: Map<Text, Factory<F, V>>,
   shared_requests: Map<Text, Request<F, V>>,
   entries: List<Entry<F, V, R>> = [],
+  // One less than each counter's next number.
   counters: Map<Text, Int> = Map(),
+  // Only the counters that have been set have one, so the others cost a build nothing more.
+  settings: Map<Text, Setting> = Map(),
   shared_records: Map<Text, Ref> = Map(),
   // What asked for each record. A request that's passed to `build` counts as a fresh link.
   origins: ProofOnly<List<Link<F, V>>> = proof_only([]),
@@ -39,6 +42,13 @@ pub type Session<F: Key + Copy + Owned, V: Copy + Owned, R: Copy + Owned> {
   }
   // A counter never gives the same number twice, since it's never behind one that it has given.
   claim numbers_are_unique(@entries, @counters)
+
+// The latest setting of a counter, which has counted up by one from `first` since then. `earlier`
+// is the numbers that it gave before.
+type Setting { first: Int = 1, earlier: Set<Int> = Set() }
+
+// The highest number that a counter can be set to. It may count on past it.
+const max_setting = 1_000_000_000_000_000_000
 
 // Points to a record. `index` is its position in `Session.records`, so it can serve as an id.
 pub type Ref {
@@ -130,8 +140,27 @@ pub fn Session.size(self) -> Size { @entries.size }
 // Every record that has been built, oldest first.
 pub fn Session.records(self) -> List<R> { @entries.map(entry => entry.record) }
 
-// The last number that a counter gave, or 0 if it hasn't been used.
+// The last number that a counter gave, or 0 if it hasn't been used. If it has been set since, this
+// is one less than that setting.
 pub fn Session.counter(self, name: Str) -> Int { @counters.get(name) else 0 }
+
+// Sets the number that a counter gives next, from 1 to 10^18. A counter never repeats, so a number
+// that it has given is refused, and so is a later build that counts up to one.
+pub fn Session.set_counter(edit self, name: Str, next: Int) fails Refusal<F> {
+  if next < 1 or next > max_setting { fail :counter_out_of_range(name, next) }
+  first = @settings.get(name)?.first else 1
+  last = @counter(name)
+  if first <= next <= last or @gave_before_setting(name, next) { fail :repeated_number(name, next) }
+
+  edit setting = @settings.get_or_insert(name, Setting {})
+  for number in first..=last { setting.earlier.add(number) }
+  setting.first = next
+  @counters[name] = next - 1
+}
+
+fn Session.gave_before_setting(self, counter: Str, number: Int) -> Bool {
+  @settings.get(counter) is some(setting) and setting.earlier.has(number)
+}
 
 // The shared record of this name, or none if no build has needed it yet.
 pub fn Session.shared_record(self, name: Str) -> Ref? { @shared_records.get(name) }

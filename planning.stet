@@ -535,8 +535,11 @@ fn Plan.enter_association(edit self, record: Int, field: F) fails Refusal<F> {
   @enter(Visit { hop, offered: if @has_fallen_back { outline.winners.keys() } else { [] } })
 }
 
-fn Plan.draw<F, V, R: Copy + Owned>(edit self, session: Session<F, V, R>, counter: Str) -> Int {
+// A counter that was set back can count up to a number that it has given.
+fn Plan.draw<F, V, R: Copy + Owned>(edit self, session: Session<F, V, R>, counter: Str) -> Int
+    fails Refusal<F> {
   number = (@counters.get(counter) else session.counter(counter)) + 1
+  if session.gave_before_setting(counter, number) { fail :repeated_number(counter, number) }
   @counters[counter] = number
   number
 }

@@ -1,4 +1,4 @@
-// Why a catalog or a build is refused.
+// Why a catalog, a build or a counter's setting is refused.
 
 part of factories
 
@@ -25,6 +25,10 @@ pub type Refusal<F: Key + Copy + Owned> =
   | nothing_to_inherit(Text, F, F)
   // Factories and fields that each wait for the next. The last waits for the first.
   | inheritance_cycle(List<(Text, F)>)
+  // A counter, and a number that it can't be set to.
+  | counter_out_of_range(Text, Int)
+  // A counter, and a number that it has given and would have to give again.
+  | repeated_number(Text, Int)
 
 // An association, by where it's written in the catalog.
 pub type Hop<F: Key + Copy + Owned> =
@@ -56,6 +60,9 @@ Refusal<F: Key + Copy + Owned + Shown> is Shown {
         names = fields.map(((factory, field)) => "{factory}.{field}")
         "inheriting forms a cycle: {cycle_text(names)}"
       }
+      :counter_out_of_range(name, number) =>
+        "counter {name} can't be set to {number}, which isn't from 1 to {max_setting}"
+      :repeated_number(name, number) => "counter {name} has already given {number}"
     }
   }
 }

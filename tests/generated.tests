@@ -90,6 +90,7 @@ fn kind_of(refusal: Refusal<Field>) -> Refused {
     :dangling_reference(_) => :dangling
     :nothing_to_inherit(_, _, _) => :nothing_to_inherit
     :inheritance_cycle(_) => :inheritance
+    :counter_out_of_range(_, _) | :repeated_number(_, _) => panic("no counter is set")
     :duplicate_factory(_) | :duplicate_trait(_, _) | :duplicate_shared(_) =>
       panic("not from a build")
   }

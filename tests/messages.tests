@@ -29,6 +29,11 @@ expect message(:nothing_to_inherit("part", :tax, :price))
 expect message(:inheritance_cycle([("box", :parts), ("part", :price), ("box", :total)]))
   == "inheriting forms a cycle: box.parts -> part.price -> box.total -> box.parts"
 
+expect message(:counter_out_of_range("items", -1))
+  == "counter items can't be set to -1, which isn't from 1 to 1000000000000000000"
+
+expect message(:repeated_number("items", 7)) == "counter items has already given 7"
+
 expect "{ReadError<Field>.not_a_value(:owner)}" == "owner holds an association, and not a value"
 
 test "a dangling reference is named by its session, factory and position" {
