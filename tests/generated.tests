@@ -1,4 +1,5 @@
-// Runs random catalogs, requests, batches and forks through both the package and the model.
+// Runs random catalogs, requests, batches, forks and settings through both the package and the
+// model.
 import factories { Built, Catalog, Factory, Link, Ref, Refusal, Request, Rule, Trait, build_all }
 import random
 import ./model { Cell, Model, Record, Refused }
@@ -65,6 +66,11 @@ fn Dice.factory(edit self, name: Str) -> Factory<Field, Int> {
   }
 }
 
+// Most are close together, so that a counter often meets the numbers that it has given.
+fn Dice.setting(edit self) -> Int {
+  if @rng.below(20) == 0 { 1_000_000_000_000_000_001 } else { @rng.below(12) }
+}
+
 fn as_record(row: Row) -> Record {
   var cells = Map<Field, Cell>()
   for field, content in row.contents {
@@ -90,7 +96,8 @@ fn kind_of(refusal: Refusal<Field>) -> Refused {
     :dangling_reference(_) => :dangling
     :nothing_to_inherit(_, _, _) => :nothing_to_inherit
     :inheritance_cycle(_) => :inheritance
-    :counter_out_of_range(_, _) | :repeated_number(_, _) => panic("no counter is set")
+    :counter_out_of_range(_, _) => :out_of_range
+    :repeated_number(_, _) => :repeated
     :duplicate_factory(_) | :duplicate_trait(_, _) | :duplicate_shared(_) =>
       panic("not from a build")
   }
@@ -99,12 +106,13 @@ fn kind_of(refusal: Refusal<Field>) -> Refused {
 // A session, beside the model of it.
 type Branch { world: World, model: Model }
 
-type Call = build(Request<Field, Int>) | build_all(List<Request<Field, Int>>)
+type Call = build(Request<Field, Int>) | build_all(List<Request<Field, Int>>) | set(Text, Int)
 
 fn Call.requests(self) -> List<Request<Field, Int>> {
   match self {
     :build(request) => [request]
     :build_all(requests) => requests
+    :set(_, _) => []
   }
 }
 
@@ -115,6 +123,10 @@ fn Call.run(self, edit world: World) -> List<Built<Row>> {
       batch = build_all(world, requests, derive, assemble)
       world = batch.session
       batch.built
+    }
+    :set(counter, number) => {
+      world.set_counter(counter, number)
+      []
     }
   }
 }
@@ -128,6 +140,7 @@ fn Branch.compare_call(
 ) -> Refused? {
   var attempt = @model, positions = List<Int>(), next = @model.records.size
   expected: Refused? = {
+    if call is :set(counter, number) { attempt.set_counter(counter, number) }
     for request in call.requests() { positions.push(attempt.build(request)) }
     @model = attempt
     none
@@ -139,6 +152,12 @@ fn Branch.compare_call(
     // The model goes further down an endless chain, where inheriting can bring it to a second
     // fault.
     if may_inherit and expected is not none and refusal is :association_cycle(_) {
+      expect @model.never_ends(call.requests()[positions.size])
+      return :association
+    }
+
+    // It also draws more numbers on the way, so it can reach one that was given.
+    if expected == :repeated and refusal is :association_cycle(_) {
       expect @model.never_ends(call.requests()[positions.size])
       return :association
     }
@@ -162,7 +181,7 @@ fn Branch.compare_call(
 
 fn Branch.compare_state(self, references: [Ref]) {
   expect @world.records().map(as_record) == @model.records
-  expect trait_names.all(name => @world.counter(name) == @model.draws.count(it => it == name))
+  expect trait_names.all(name => @world.counter(name) == @model.next_number(name) - 1)
   expect shared_names.all(name => @world.shared_record(name)?.index == @model.shared.get(name))
   for reference in references {
     expected: Record? = if @model.has(reference) { @model.records[reference.index] } else { none }
@@ -175,7 +194,7 @@ fn Branch.compare_state(self, references: [Ref]) {
 // How a call ended, where `refused` is none if it succeeded.
 data Ending { call: Call, is_in_fork: Bool, refused: Refused? }
 
-fn compare_with_model(seed: u64, may_inherit: Bool = false) -> List<Ending> {
+fn compare_with_model(seed: u64, may_inherit: Bool = false, may_set: Bool = false) -> List<Ending> {
   var elsewhere = world_of([Factory { name: "a" }]).fork("elsewhere")
   foreign = make_ref(edit elsewhere, Request { factory: "a" })
 
@@ -202,7 +221,9 @@ fn compare_with_model(seed: u64, may_inherit: Bool = false) -> List<Ending> {
       })
     }
 
-    call: Call = if dice.rng.below(3) == 0 {
+    call: Call = if may_set and dice.rng.below(3) == 0 {
+      :set(dice.pick(trait_names), dice.setting())
+    } else if dice.rng.below(3) == 0 {
       :build_all(List.filled_by(dice.rng.below(4), _ => dice.request(0)))
     } else {
       :build(dice.request(0))
@@ -229,7 +250,8 @@ test "the generated builds, batches and forks often succeed, and meet every kind
     expect group.count(it => it.refused is none) > successes
     for refused in Refused.all {
       count = group.count(it => it.refused == refused)
-      expect if refused is :nothing_to_inherit | :inheritance { count == 0 } else { count >= 3 }
+      is_possible = refused is not :nothing_to_inherit | :inheritance | :out_of_range | :repeated
+      expect if is_possible { count >= 3 } else { count == 0 }
     }
   }
 }
@@ -241,7 +263,25 @@ test "a session whose rules inherit agrees with the model" (seed: u64) {
 test "the generated calls that inherit often succeed, and meet every kind of refusal" {
   endings = List.filled_by(500, seed => compare_with_model(u64(seed), true)).flat_map(it => it)
   expect endings.count(it => it.refused is none) > 1500
-  for refused in Refused.all { expect endings.count(it => it.refused == refused) >= 20 }
+  for refused in Refused.all {
+    count = endings.count(it => it.refused == refused)
+    expect if refused is :out_of_range | :repeated { count == 0 } else { count >= 20 }
+  }
+}
+
+test "a session whose counters are set agrees with the model" (seed: u64, may_inherit: Bool) {
+  _ = compare_with_model(seed, may_inherit, may_set: true)
+}
+
+test "the generated settings often succeed, and both they and builds are refused for repeating" {
+  endings =
+    List.filled_by(500, seed => compare_with_model(u64(seed), may_set: true)).flat_map(it => it)
+  settings = endings.filter(it => it.call is :set(_, _))
+  expect settings.count(it => it.refused is none) > 1500
+  expect settings.count(it => it.refused == :out_of_range) >= 20
+  expect settings.count(it => it.refused == :repeated) >= 20
+  expect endings.count(it => it.call is :build(_) and it.refused == :repeated) >= 20
+  expect endings.count(it => it.call is :build_all(_) and it.refused == :repeated) >= 5
 }
 
 test "an endless chain that hands down a growing sum is refused" {

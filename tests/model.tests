@@ -20,6 +20,8 @@ pub type Refused =
   | dangling
   | nothing_to_inherit
   | inheritance
+  | out_of_range
+  | repeated
 
 // A fork is a copy with another name.
 pub data Model {
@@ -28,12 +30,14 @@ pub data Model {
   records: List<Record> = [],
   // For each record, the name of the session that built it.
   builders: List<Text> = [],
-  // A counter's name, once for each number that it has given.
-  draws: List<Text> = [],
+  // All that has happened to the counters, oldest first.
+  history: List<(Text, Event)> = [],
   shared: Map<Text, Int> = Map(),
   // Every record that has been begun.
   attempts: List<Attempt> = [],
 }
+
+pub type Event = set_to(Int) | gave(Int)
 
 pub data Attempt {
   rules: Rules,
@@ -46,6 +50,20 @@ pub data Attempt {
 
 // This is far deeper than a generated catalog can go without repeating itself.
 const too_deep = 150
+
+pub fn Model.next_number(self, counter: Str) -> Int {
+  (_, latest) = @history.last_where(it => it.0 == counter) else return 1
+  match latest {
+    :set_to(number) => number
+    :gave(number) => number + 1
+  }
+}
+
+pub fn Model.set_counter(edit self, counter: Text, number: Int) fails Refused {
+  if number is not 1..=1_000_000_000_000_000_000 { fail :out_of_range }
+  if @history.has((counter, :gave(number))) { fail :repeated }
+  @history.push((counter, :set_to(number)))
+}
 
 // Returns the new record's position. After a failure, the model has to be thrown away.
 pub fn Model.build(
@@ -91,8 +109,10 @@ fn Model.settle(edit self, attempt: Int, field: Field) -> Cell fails Refused {
   cell: Cell = match rule_for(@attempts[attempt].rules, field) {
     :value(n) => :number(n)
     :counter(name) => {
-      @draws.push(name)
-      :number(@draws.count(it => it == name))
+      number = @next_number(name)
+      if @history.has((name, :gave(number))) { fail :repeated }
+      @history.push((name, :gave(number)))
+      :number(number)
     }
     :one(link) => :one(@position(link, attempt))
     :many(links) => :many(links.map(link => @position(link, attempt)))

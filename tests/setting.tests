@@ -159,3 +159,43 @@ test "a build that counts up to a number that was given is refused" {
   world.set_counter("customers", 102)
   expect next_id(edit world, "customer") == 102
 }
+
+// Each u8 picks a number. They're few, and some are at the top of the range.
+type Step = set(u8) | set_high(u8) | build(u8) | fork
+type Steps = List<Step> where it.size <= 64
+
+test "ids count up from each setting, and only a repeat is refused" (steps: Steps) {
+  var world = billing(), next = 1, given = List<Int>()
+  for step in steps {
+    match step {
+      :fork => world = world.fork("other")
+      :set(pick) | :set_high(pick) => {
+        number = if step is :set(_) { 1 + Int(pick % 16) } else { highest - Int(pick % 4) }
+        if given.has(number) {
+          expect world.set_counter("customers", number) fails :repeated_number("customers", number)
+        } else {
+          world.set_counter("customers", number)
+          next = number
+        }
+      }
+      :build(pick) => {
+        ids = List.filled_by(pick % 4, at => next + at)
+        if ids.first_where(id => given.has(id)) is some(repeat) {
+          expect build_all(world, customers(ids.size), derive, assemble) fails :repeated_number(
+            "customers",
+            repeat,
+          )
+        } else {
+          world = build_all(world, customers(ids.size), derive, assemble).session
+          given += ids
+          next += ids.size
+        }
+      }
+    }
+
+    expect world.counter("customers") == next - 1
+  }
+
+  ids = world.records().filter_map(row => row.value(:id))
+  expect ids == given and Set.of(ids).size == ids.size
+}
