@@ -40,8 +40,11 @@ pub type Session<F: Key + Copy + Owned, V: Copy + Owned, R: Copy + Owned> {
       @shared_records.get(name) is some(reference) and reference.index == position
     }
   }
-  // A counter never gives the same number twice, since it's never behind one that it has given.
-  claim numbers_are_unique(@entries, @counters)
+  // A counter never gives the same number twice, since it remembers each one that it has given.
+  claim numbers_are_unique(@entries, @counters, @settings)
+  claim every name: Text {
+    first_number(@settings, name) <= (@counters.get(name) else 0) + 1
+  }
 
 // The latest setting of a counter, which has counted up by one from `first` since then. `earlier`
 // is the numbers that it gave before.
@@ -147,15 +150,51 @@ pub fn Session.counter(self, name: Str) -> Int { @counters.get(name) else 0 }
 // Sets the number that a counter gives next, from 1 to 10^18. A counter never repeats, so a number
 // that it has given is refused, and so is a later build that counts up to one.
 pub fn Session.set_counter(edit self, name: Str, next: Int) fails Refusal<F> {
+  spec is_in_range = 1 <= next <= 1_000_000_000_000_000_000
+
+  claim if fails { identical(self, old self) }
+  claim if succeeds { @counter(name) == next - 1 }
+
+  // Only a number that's out of range or remembered as given is refused.
+  claim succeeds == (is_in_range and not has_given(old @counters, old @settings, name, next))
+  claim if not is_in_range { fails :counter_out_of_range(name, next) }
+
+  // No record and no other counter changes, and no number is forgotten or counted as given.
+  claim identical(self, Session { ..old self, counters: @counters, settings: @settings })
+  claim every other: Text {
+    other == name or @counter(other) == (old self).counter(other)
+  }
+
+  claim every counter: Text, number: Int {
+    has_given(@counters, @settings, counter, number)
+      == has_given(old @counters, old @settings, counter, number)
+  }
+
   if next < 1 or next > max_setting { fail :counter_out_of_range(name, next) }
   first = @settings.get(name)?.first else 1
   last = @counter(name)
   if first <= next <= last or @gave_before_setting(name, next) { fail :repeated_number(name, next) }
 
-  edit setting = @settings.get_or_insert(name, Setting {})
-  for number in first..=last { setting.earlier.add(number) }
-  setting.first = next
+  @settings.get_or_insert(name, Setting {}).restart(last, next)
   @counters[name] = next - 1
+}
+
+// Remembers the numbers given up to `last`, and begins again at `next`.
+fn Setting.restart(edit self, last: Int, next: Int) {
+  claim @first == next
+  claim every number: Int {
+    @earlier.has(number) == ((old @earlier).has(number) or old @first <= number <= last)
+  }
+
+  for given in @first..=last {
+    invariant every number: Int {
+      @earlier.has(number) == ((old @earlier).has(number) or @first <= number < given)
+    }
+
+    @earlier.add(given)
+  }
+
+  @first = next
 }
 
 fn Session.gave_before_setting(self, counter: Str, number: Int) -> Bool {
@@ -202,6 +241,9 @@ pub fn Session.build<F, V, R, E>(
   claim if succeeds {
     every position in old @size()..result.reference.index { is_associated(@entries, position) }
   }
+
+  // Its numbers come after what each counter read before it, and so from any setting on.
+  claim if succeeds { @counts_on_from(old self) }
 
   // An unknown trait is refused.
   claim if (old self).lacks_a_trait(request) { fails :unknown_trait(_, _) }

@@ -11,7 +11,7 @@ spec fn last_number<F: Key + Copy + Owned, V: Copy + Owned, R: Copy + Owned>(
   counters.get(name) else (session.counters.get(name) else 0)
 }
 
-// Whether a plan's numbers all differ, and come after those that the session has given.
+// Whether a plan's numbers all differ, and aren't among those that the session has given.
 spec fn numbers_are_new<F: Key + Copy + Owned, V: Copy + Owned, R: Copy + Owned>(
   tables: [Table<F>],
   counters: Map<Text, Int>,
@@ -26,6 +26,7 @@ spec fn numbers_are_new<F: Key + Copy + Owned, V: Copy + Owned, R: Copy + Owned>
       numbers_differ(table.steps) and every _, step in table.steps {
         if step is :counter(name, number) {
           (session.counters.get(name) else 0) < number <= last_number(counters, session, name)
+            and not session.gave_before_setting(name, number)
         }
       }
     })
@@ -43,6 +44,7 @@ spec fn is_unused<F: Key + Copy + Owned, V: Copy + Owned, R: Copy + Owned>(
 ) -> Bool {
   if step is some(:counter(name, number)) {
     (session.counters.get(name) else 0) < number <= last_number(counters, session, name)
+      and not session.gave_before_setting(name, number)
       and every table in tables {
         every _, other in table.steps { not identical(some(other), step) }
       }
@@ -81,7 +83,7 @@ proof fn numbers_stay_unique<F: Key + Copy + Owned, V: Copy + Owned, R: Copy + O
     (counters.get(name) else 0) == last_number(drawn, before, name)
   }
 
-  claim numbers_are_unique(entries, counters)
+  claim numbers_are_unique(entries, counters, before.settings)
 
   prove every position in ledger.start..entries.size {
     ledger.tables.get(drafts[position - ledger.start].id) is some(table)
