@@ -186,14 +186,7 @@ fn Setting.restart(edit self, last: Int, next: Int) {
     @earlier.has(number) == ((old @earlier).has(number) or old @first <= number <= last)
   }
 
-  for given in @first..=last {
-    invariant every number: Int {
-      @earlier.has(number) == ((old @earlier).has(number) or @first <= number < given)
-    }
-
-    @earlier.add(given)
-  }
-
+  for given in @first..=last { @earlier.add(given) }
   @first = next
 }
 
