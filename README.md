@@ -68,7 +68,7 @@ Defaults, traits and overrides are all lists of a field and a rule. Overrides be
 | Rule | The field holds |
 |-|-|
 | `:value(v)` | That value. |
-| `:counter(name)` | What `derive` makes of that counter's next number, starting at 1. |
+| `:counter(name)` | What `derive` makes of that counter's next number, starting at 1 unless you set it. |
 | `:derived(formula, fields)` | What `derive` makes of those fields, once they're final. It can't see any others. |
 | `:one(link)` | A reference to a record. |
 | `:many(links)` | A list of references. |
@@ -129,12 +129,43 @@ test "lines follow their invoice" {
 - **The parent's field is settled once,** however many children inherit it. If it hasn't had its turn when a child needs it, it's settled then, after its dependencies in the order listed.
 - **A child can't inherit something that waits for it,** such as the list that holds it, or a total over that list. That's refused as a cycle, which an override can break.
 
+## Setting a counter
+`set_counter` chooses the number that a counter gives next, and it counts up by one from there:
+
+```stet
+import test/factories { Catalog, Factory, Request, Session }
+
+type Field = id | name
+
+test "ids start after the rows that the database already has" {
+  var session = Session<Field, Int, Int>.new("billing", Catalog {
+    factories: [Factory { name: "customer", defaults: [(:id, :counter("customers"))] }],
+  })
+
+  session.set_counter("customers", 5001)
+  expect session.counter("customers") == 5000
+
+  customer = session.build(
+    Request { factory: "customer" },
+    question => if question is :counter(_, number) { number } else { panic("no formulas") },
+    (_, fields) => fields.value(:id),
+  )
+
+  expect customer.record == 5001
+}
+```
+
+- **Call it between builds, as often as you like,** even for a counter that the catalog doesn't name. The latest call counts. A later fork or copy starts from the same setting, and then has its own.
+- **The number is from 1 to 1,000,000,000,000,000,000,** and counting may go on past that. Any other is refused with `counter_out_of_range`.
+- **A counter still never repeats.** You can set it back to a number that it hasn't given. Setting it to one that it has is refused with `repeated_number`, and so is a build that counts up to one. Set it past those numbers to go on.
+
 ## Calls
 | Call | What it does |
 |-|-|
 | `Session.new(name, catalog)` | Starts a session. |
 | `session.build(request, derive, assemble)` | Updates the session in place. Returns the `record`, its `reference`, and the `associated` records built for it. |
 | `build_all(session, requests, derive, assemble)` | Builds all or none. Returns what was `built` and an updated `session`, and leaves yours alone. |
+| `session.set_counter(name, number)` | Sets the number that a counter gives next. |
 | `session.get(reference)`, `fields(reference)`, `has(reference)` | Look up a record. |
 | `session.records()`, `size()`, `counter(name)`, `shared_record(name)` | Read the rest of the session. |
 | `session.fork(name)` | Copies a session, so that two tests can go on from one setup. |
@@ -142,7 +173,7 @@ test "lines follow their invoice" {
 | `fields.reference(f)`, `record(f)`, `linked(f)` | Follow a `:one` to its reference, its record or its fields. |
 | `fields.references(f)`, `records(f)`, `all_linked(f)` | Do the same for a `:many`. |
 
-A build fails with a `Refusal` for a cycle, a dangling reference, a missing dependency, a field with nothing to inherit, or an unknown factory, trait, shared record or overridden field. `build` finds these before it calls either of your functions. Your functions' own failures pass through, as does a `ReadError` if they ask for a field that they can't see.
+A build fails with a `Refusal` for a cycle, a dangling reference, a missing dependency, a field with nothing to inherit, a number that its counter has already given, or an unknown factory, trait, shared record or overridden field. `build` finds these before it calls either of your functions. Your functions' own failures pass through, as does a `ReadError` if they ask for a field that they can't see.
 
 A reference works in the session that built its record, and in the copies, forks and batches made from that session afterward. Any other refuses it, even if it has the same name. For this, each build puts a hidden random stamp in its references. So two sessions that make the same calls give unequal references, with the same `index`. If you fake `Random` so that it repeats, give your sessions different names.
 
@@ -151,7 +182,7 @@ Only the references in associations are checked. One inside a value of your own,
 ## What's proved
 Of every session, including a fork:
 - Every reference that an association stores points to an earlier record of the session.
-- No two of its fields drew the same number from the same counter. An inherited field shares its parent's value.
+- No two of its fields drew the same number from the same counter, however it was set. An inherited field shares its parent's value.
 - A shared record is built at most once, and is in the session.
 
 Of every record that `build` or `build_all` adds, including those built for associations:
@@ -168,10 +199,13 @@ Of the calls:
 - `Session.new` gives an empty session with just your catalog's factories and shared requests.
 - A `build` that fails leaves the session exactly as it was, even if it's your function that fails.
 - `build` and `build_all` never change an earlier record. They return one new record for each request, in order, and `build` lists the others that it added in `associated`.
-- `fork` changes only the name, so it keeps the records, the counters and the shared records.
+- After `set_counter`, the counter reads one less than your number. No record and no other counter changes, and a call that's refused changes nothing.
+- `set_counter` refuses a number that's out of range or that the counter remembers giving, and no other. That it remembers only numbers that it did give is only tested.
+- Each number that a `build` draws is above what its counter read before, so a build that follows a setting draws none below it. That the first is exactly your number is only tested.
+- `fork` changes only the name, so it keeps the records, the counters, their settings and the shared records.
 
 ### Where the proofs stop
-- They aren't checked for your types. `build` is checked for Int and the demo's types, `fork` and `build_all` for Int, and `Session.new` for the demo's types.
+- They aren't checked for your types. `build` is checked for Int and the demo's types, `fork`, `set_counter` and `build_all` for Int, and `Session.new` for the demo's types.
 - They cover a `derive` and an `assemble` that have no effects. A `derive` that uses `Random` is only tested, and so is that a child still matches its parent when `derive` answers differently each time.
 - They say that a stored reference matches one of the session's records. That no other record matches it rests on its random stamp, and is only tested.
 - They don't say that a build succeeds, ends, or never panics.
@@ -180,18 +214,19 @@ Of the calls:
 The claims are in factories.stet, and their terms are in specs/.
 
 ## What's only tested
-Random catalogs, requests, batches and forks are compared with a slow, plain model. That and the examples cover:
+Random catalogs, requests, batches, forks and settings are compared with a slow, plain model. That and the examples cover:
 - that a sound request is built, and that an unsound one is refused for the right reason
 - that a cycle or a missing dependency is refused. For derived fields, this is proved only of the helper that orders them
 - that an endless association or a cycle of inheriting is refused, and that a chain that ends is built
 - that `derive` is asked just once for a field, however many children inherit it
 - that a missing dependency can be supplied by an override
 - that two fresh links never get the same record
-- that counters start at 1 and skip no number, and the order in which numbers are drawn, associations built and inherited fields settled
+- that counters start at 1 or where they were set, and skip no number, and the order in which numbers are drawn, associations built and inherited fields settled
 - that a reference never finds another session's record, whether that's a copy, a fork, a batch's or a new one of the same name
 - that `build` refuses before it calls your functions, and never runs a rule that lost or an unused fallback
 - the `associated` records in a batch's results
 - that a list of 100,000 inheriting lines is built, and a chain of 50,000 associations fits on the stack
+- that a counter can be set before each of 500,000 builds
 
 ## What's checked at run time
-Each `:existing` reference that a build follows is checked against the session, and refused if it isn't one of its own. Lookups inside the package keep their guards, and panic if a bug of its own makes one miss.
+Each `:existing` reference that a build follows is checked against the session, and refused if it isn't one of its own. Each number that's drawn is checked against those that its counter gave before it was set. Lookups inside the package keep their guards, and panic if a bug of its own makes one miss.
