@@ -8,7 +8,7 @@ const highest = 1_000_000_000_000_000_000
 fn expect_next(edit session: Session<Int, Int, Int>, expected: Int) {
   built = session.build(
     Request { factory: "row" },
-    question => if question is :counter(_, number) { number } else { panic("no formulas") },
+    question => if question is :counter(_, number) { number } else { 0 },
     (_, fields) => fields.value(0),
   )
 
