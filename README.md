@@ -182,7 +182,7 @@ Only the references in associations are checked. One inside a value of your own,
 ## What's proved
 Of every session, including a fork:
 - Every reference that an association stores points to an earlier record of the session.
-- No two of its fields drew the same number from the same counter, however it was set. An inherited field shares its parent's value.
+- A counter never gives the same number twice, however it was set. Two records can still have the same id, if you override one with a number that the counter also gives, or one inherits it.
 - A shared record is built at most once, and is in the session.
 
 Of every record that `build` or `build_all` adds, including those built for associations:
@@ -200,13 +200,14 @@ Of the calls:
 - A `build` that fails leaves the session exactly as it was, even if it's your function that fails.
 - `build` and `build_all` never change an earlier record. They return one new record for each request, in order, and `build` lists the others that it added in `associated`.
 - After `set_counter`, the counter reads one less than your number. No record and no other counter changes, and a call that's refused changes nothing.
-- `set_counter` refuses a number that's out of range or that the counter remembers giving, and no other. That it remembers only numbers that it did give is only tested.
-- Each number that a `build` draws is above what its counter read before, so a build that follows a setting draws none below it. That the first is exactly your number is only tested.
+- `set_counter` refuses a number that's out of range, or that the counter has already given. That it accepts every other number is only tested.
+- Each number that `build` draws is above what its counter read just before that call.
 - `fork` changes only the name, so it keeps the records, the counters, their settings and the shared records.
 
 ### Where the proofs stop
-- They aren't checked for your types. `build` is checked for Int and the demo's types, `fork`, `set_counter` and `build_all` for Int, and `Session.new` for the demo's types.
-- They cover a `derive` and an `assemble` that have no effects. A `derive` that uses `Random` is only tested, and so is that a child still matches its parent when `derive` answers differently each time.
+- They don't say which number a counter gives next. It's only tested that it starts at 1 or at your number, counts up by one, and isn't moved by builds that don't use it. So is that `build_all` follows a setting at all.
+- They aren't checked for your types. `build` is checked for Int and the demo's types, `fork`, `set_counter` and `build_all` for Int, and `Session.new` for the demo's types. A claim of your own that relies on `build`'s may fail to prove in your project.
+- They cover a `derive` and an `assemble` that have no effects and can't panic. A `derive` that can panic, like those in the examples above, or that uses `Random`, is only tested. So is that a child still matches its parent when `derive` answers differently each time.
 - They say that a stored reference matches one of the session's records. That no other record matches it rests on its random stamp, and is only tested.
 - They don't say that a build succeeds, ends, or never panics.
 - They're about what the session stores and what your functions are passed. Reading that through `get`, `records` or the methods of `Fields` is only tested.
@@ -221,11 +222,12 @@ Random catalogs, requests, batches, forks and settings are compared with a slow,
 - that `derive` is asked just once for a field, however many children inherit it
 - that a missing dependency can be supplied by an override
 - that two fresh links never get the same record
-- that counters start at 1 or where they were set, and skip no number, and the order in which numbers are drawn, associations built and inherited fields settled
+- which number a counter gives next, in a build or a batch
+- the order in which numbers are drawn, associations built and inherited fields settled
 - that a reference never finds another session's record, whether that's a copy, a fork, a batch's or a new one of the same name
 - that `build` refuses before it calls your functions, and never runs a rule that lost or an unused fallback
 - the `associated` records in a batch's results
-- that a list of 100,000 inheriting lines is built, and a chain of 50,000 associations fits on the stack
+- that a list of 100,000 inheriting lines is built, and a chain of 50,000 associations that inherit nothing fits on the stack
 - that a counter can be set before each of 500,000 builds
 
 ## What's checked at run time
