@@ -1,0 +1,8 @@
+# Moves to a new project that has only what `stet add` gives it, which leaves out proofs/found/.
+package=$PWD
+scratch=$(mktemp -d)
+trap 'rm -rf "$scratch"' EXIT
+stet new "$scratch/user" tool empty
+cd "$scratch/user"
+stet add "$package" test/factories
+echo "  may use Random" >> package.stet

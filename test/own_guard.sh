@@ -1,0 +1,24 @@
+#!/bin/sh
+# A user's unproved guard is blamed on their own line, and not on this package.
+set -e
+. test/helpers/user_project.sh
+
+# Makes a program of README.md's first example, in which an unknown formula gives 0.
+awk '/^```stet/ { on = 1; next } /^```/ { exit } on' "$package/README.md" | sed \
+  -e 's/^import .*/must only panic explicitly\n\n&/' \
+  -e 's/:derived(formula, _) => panic(.*/:derived(_, _) => 0/' \
+  -e 's/^test .*/fn main() {/' \
+  -e 's/expect guard.record .*/Console.print("{guard.record.health}")/' \
+  -e '/expect /d' > src/main.stet
+line=$(grep -n '10 \* ' src/main.stet | cut -d: -f1)
+
+status=0
+stet prove --time-limit none > report 2>&1 || status=$?
+cat report
+[ $status = 3 ]
+tail -n 1 report | grep -q "src/main.stet:$line"
+if grep -q "not proved\|isn't proved" report; then exit 1; fi
+
+sed -i 's/10 \* //' src/main.stet
+stet prove --time-limit none
+[ "$(stet run)" = 7 ]
