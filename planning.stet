@@ -141,19 +141,19 @@ fn Plan.begin<F, V, R: Copy + Owned>(
 
   factory = session.factories.get(request.factory) else fail :unknown_factory(request.factory)
   var winners = factory.winning_rules(request)
-  spec offered = offered_by(@ledger.births, @id_of(parent))
-  if fall_back(
-    factory.name,
-    edit winners,
-    if parent is some(at) { @outlines[at].winners } else { none },
-    proof_only(offered),
-  ) {
-    @has_fallen_back = true
+  spec written = winners
+  inheritable: read Map<F, Winner<F, V>>? = if parent is some(at) {
+    @outlines[at].winners
+  } else {
+    none
   }
+
+  spec offered = fields_in(inheritable)
+  if fall_back(factory.name, edit winners, inheritable) { @has_fallen_back = true }
 
   order = dependencies_first(factory.name, winners)
   spec birth = Birth { origin, parent: @id_of(parent), winners }
-  prove birth.has_right_rules(offered, session)
+  proof birth_is_right(birth, written, offered, offered_by(@ledger.births, birth.parent), session)
   @outlines.push(Outline {
     factory: request.factory,
     parent,
@@ -182,23 +182,10 @@ fn fall_back<F: Key + Copy + Owned, V: Copy + Owned>(
   factory: Str,
   edit winners: Map<F, Winner<F, V>>,
   parent: read Map<F, Winner<F, V>>?,
-  offered: ProofOnly<List<F>>,
 ) -> Bool fails Refusal<F> {
-  proved require every field: F {
-    offered.has(field) == (parent is some(fields) and fields.has(field))
-  }
+  spec offered = fields_in(parent)
 
-  claim if succeeds {
-    every field: F {
-      if (old winners).get(field) is some(written) {
-        winners.get(field) is some(winner)
-          and identical(some(winner.rule), written.rule.in_effect(offered))
-          and winner.progress == written.progress
-      } else {
-        not winners.has(field)
-      }
-    }
-  }
+  claim if succeeds { all_replace(winners, old winners, offered) }
 
   var has_fallen_back = false
   for field, edit winner in winners {
@@ -211,6 +198,8 @@ fn fall_back<F: Key + Copy + Owned, V: Copy + Owned>(
       winner.rule = fallback else fail :nothing_to_inherit(factory, field, copy sought)
       has_fallen_back = true
     }
+
+    prove winner.replaces(written, offered)
   }
 
   has_fallen_back

@@ -131,12 +131,23 @@ spec fn Ledger.follows_rules(self, cells: [Cell<F, V>]) -> Bool {
   opaque
 
   @tables.size == @births.size and every id, table in @tables {
-    (every field, cell in table.cells {
-      rule_in(@births[id].winners, field) is some(rule)
-        and @is_planned(rule, id, cell, cells)
-        and identical(table.steps.get(field), step_of(rule, cells[cell]))
-    }) and every field, _ in table.steps { table.cells.has(field) }
+    every field: F { @field_follows_rule(id, table, field, cells) }
   }
+}
+
+// A field that isn't settled has no step.
+spec fn Ledger.field_follows_rule(
+  self,
+  id: Int,
+  table: Table<F>,
+  field: F,
+  cells: [Cell<F, V>],
+) -> Bool {
+  cell = table.cells.get(field) else return not table.steps.has(field)
+  @births.get(id) is some(birth)
+    and rule_in(birth.winners, field) is some(rule)
+    and @is_planned(rule, id, cell, cells)
+    and identical(table.steps.get(field), step_of(rule, cells[cell]))
 }
 
 spec fn step_of<F: Key + Copy + Owned, V: Copy + Owned>(

@@ -53,6 +53,29 @@ spec fn Ledger.lists_outlines<F, V, R: Copy + Owned>(
     }
 }
 
+// Whether a winner is one that was written, with the rule that's in effect in place of its own.
+spec fn Winner.replaces(self, written: Winner<F, V>, offered: [F]) -> Bool {
+  opaque
+
+  @progress == written.progress
+    and written.rule.in_effect(offered) is some(rule)
+    and identical(@rule, rule)
+}
+
+spec fn all_replace<F: Key + Copy + Owned, V: Copy + Owned>(
+  winners: Map<F, Winner<F, V>>,
+  written: Map<F, Winner<F, V>>,
+  offered: [F],
+) -> Bool {
+  (every field: F { winners.has(field) == written.has(field) }) and every field, before in written {
+    winners.get(field) is some(winner) and winner.replaces(before, offered)
+  }
+}
+
+spec fn fields_in<F: Key + Copy + Owned, V: Copy + Owned>(winners: Map<F, Winner<F, V>>?) -> [F] {
+  if winners is some(fields) { SpecMap.of(fields).keys() } else { [] }
+}
+
 spec fn Outline.cell_of(self, field: F) -> Int? {
   if @winners.get(field) is some(winner) and winner.progress is :settled(cell) {
     cell
@@ -155,6 +178,32 @@ proof fn steps_add_up<F: Key + Copy + Owned, V: Copy + Owned>(
   all_stay_held(second.ledger, third.ledger, second.cells, third.cells)
 }
 
+// A parent's outline offers the same fields as the ledger has noted for it.
+proof fn birth_is_right<F: Key + Copy + Owned, V: Copy + Owned, R: Copy + Owned>(
+  birth: Birth<F, V>,
+  written: Map<F, Winner<F, V>>,
+  offered: [F],
+  noted: [F],
+  session: Session<F, V, R>,
+) {
+  require session.request_of(birth.origin) is some(request)
+    and session.factories.get(request.factory) is some(factory)
+    and factory.has_traits(request.traits)
+    and every field: F {
+      identical(rule_in(written, field), factory.rule_for(request, field))
+    }
+
+  require all_replace(birth.winners, written, offered)
+  require every field: F { offered.has(field) == noted.has(field) }
+  claim birth.has_right_rules(noted, session)
+
+  prove every field, winner in written {
+    identical(rule_in(birth.winners, field), winner.rule.in_effect(noted))
+  } by {
+    same_offer(winner.rule, offered, noted)
+  }
+}
+
 proof fn one_more_outline<F: Key + Copy + Owned, V: Copy + Owned, R: Copy + Owned>(
   ledger: Ledger<F, V>,
   birth: Birth<F, V>,
@@ -200,6 +249,13 @@ proof fn one_more_field<F: Key + Copy + Owned, V: Copy + Owned, R: Copy + Owned>
   prove not ledger.tables[id].steps.has(field)
   prove after.extends(ledger)
   all_stay_planned(ledger, after, cells, cells)
+  prove every at, table in after.tables {
+    every other: F { after.field_follows_rule(at, table, other, cells) }
+  } by {
+    prove ledger.field_follows_rule(at, ledger.tables[at], other, cells)
+    cases at == id, other == field
+  }
+
   prove after.follows_rules(cells)
   prove after.lists_drafts(drafts, session)
 }

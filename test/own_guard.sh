@@ -16,7 +16,8 @@ status=0
 stet prove --time-limit none > report 2>&1 || status=$?
 cat report
 [ $status = 3 ]
-tail -n 1 report | grep -q "src/main.stet:$line"
+grep -q "^src/main.stet:$line:.* may overflow" report
+tail -n 1 report | grep -q "rejects 1 unproved guard .* in main.derive"
 if grep -q "not proved\|isn't proved" report; then exit 1; fi
 
 sed -i 's/10 \* //' src/main.stet
