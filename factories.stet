@@ -72,7 +72,7 @@ Ref is Shown {
 // A record, with the fields that it was assembled from.
 type Entry<F: Key + Copy + Owned, V: Copy + Owned, R: Copy + Owned> {
   reference: Ref,
-  contents: Map<F, Content<V>>,
+  contents: Map<F, Stored<V>>,
   record: R,
   // The fields that `derive` was asked for. An inherited field isn't one of them.
   steps: ProofOnly<SpecMap<F, Step<F>>>,
@@ -263,7 +263,7 @@ pub fn Session.build<F, V, R, E>(
   reference = plan.add_record(self, request, none, proof_only(:fresh(request)))
   Plan { drafts, cells, counters, shared_records, ledger, .. } = take plan
   start = @entries.size
-  var answers = List<V?>.filled(cells.size, none)
+  var answers = List<Stored<V>?>.filled(cells.size, none)
   for done, draft in drafts {
     invariant @entries.size == start + done and identical(@entries[..start], old @entries)
     invariant are_right(answers, cells, derive, @entries)

@@ -5,10 +5,14 @@ part of factories
 // What a field holds once its rule has been run.
 pub type Content<V: Copy + Owned> = value(V) | one(Ref) | many(List<Ref>)
 
+// A content is made once. The fields that inherit it, the formulas that read it and the copies of
+// its session all share it, so its size costs them nothing.
+type Stored<V: Copy + Owned> = Frozen<Content<V>>
+
 // The final fields of one record. For a formula, it has only those that were declared as its
 // dependencies.
 pub type Fields<F: Key + Copy + Owned, V: Copy + Owned, R: Copy + Owned> {
-  contents: read Map<F, Content<V>>,
+  contents: read Map<F, Stored<V>>,
   // The records that its associations can point to.
   earlier: [Entry<F, V, R>],
 }
@@ -39,7 +43,7 @@ ReadError<F: Key + Copy + Owned + Shown> is Shown {
 }
 
 // Returns what a field holds, or none if there's no such field.
-pub fn Fields.get(self, field: F) -> read Content<V>? { @contents.get(field) }
+pub fn Fields.get(self, field: F) -> read Content<V>? { (try @contents.get(field)).value }
 
 pub fn Fields.value(self, field: F) -> V fails ReadError<F> {
   :value(value) = @content(field) else fail :not_a_value(field)

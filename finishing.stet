@@ -6,7 +6,7 @@ part of factories
 fn finish<F: Key + Copy + Owned, V: Copy + Owned, R: Copy + Owned, E>(
   draft: Draft<F>,
   cells: [Cell<F, V>],
-  edit answers: List<V?>,
+  edit answers: List<Stored<V>?>,
   earlier: [Entry<F, V, R>],
   ledger: ProofOnly<Ledger<F, V>>,
   derive: fn(Question<F, V, R>) -> V fails E,
@@ -46,10 +46,10 @@ fn finish<F: Key + Copy + Owned, V: Copy + Owned, R: Copy + Owned, E>(
 fn contents_of<F: Key + Copy + Owned, V: Copy + Owned, R: Copy + Owned, E>(
   fields: [(F, Int)],
   cells: [Cell<F, V>],
-  edit answers: List<V?>,
+  edit answers: List<Stored<V>?>,
   earlier: [Entry<F, V, R>],
   derive: fn(Question<F, V, R>) -> V fails E,
-) -> Map<F, Content<V>> fails E {
+) -> Map<F, Stored<V>> fails E {
   proved require are_ordered(cells) and are_right(answers, cells, derive, earlier)
   claim if succeeds {
     are_right(answers, cells, derive, earlier) and keeps_answers(old answers, answers)
@@ -62,7 +62,7 @@ fn contents_of<F: Key + Copy + Owned, V: Copy + Owned, R: Copy + Owned, E>(
     }
   }
 
-  var contents = Map<F, Content<V>>()
+  var contents = Map<F, Stored<V>>()
   contents.reserve(fields.size)
   for (field, cell) in fields {
     contents[field] = content_of(cell, cells, edit answers, earlier, derive)
@@ -74,10 +74,10 @@ fn contents_of<F: Key + Copy + Owned, V: Copy + Owned, R: Copy + Owned, E>(
 fn content_of<F: Key + Copy + Owned, V: Copy + Owned, R: Copy + Owned, E>(
   cell: Int,
   cells: [Cell<F, V>],
-  edit answers: List<V?>,
+  edit answers: List<Stored<V>?>,
   earlier: [Entry<F, V, R>],
   derive: fn(Question<F, V, R>) -> V fails E,
-) -> Content<V> fails E {
+) -> Stored<V> fails E {
   proved require are_ordered(cells) and are_right(answers, cells, derive, earlier)
   claim if succeeds {
     are_right(answers, cells, derive, earlier) and keeps_answers(old answers, answers)
@@ -90,7 +90,7 @@ fn content_of<F: Key + Copy + Owned, V: Copy + Owned, R: Copy + Owned, E>(
     }
   }
 
-  if answers[cell] is some(answer) { return :value(answer) }
+  if answers[cell] is some(answer) { return answer }
   value = match cells[cell] {
     :given(content) => return content
     :counter(name, number) => derive(:counter(name, number))
@@ -103,8 +103,8 @@ fn content_of<F: Key + Copy + Owned, V: Copy + Owned, R: Copy + Owned, E>(
   }
 
   spec before = answers
-  spec answer = value
-  answers[cell] = value
+  answer: Stored<V> = Frozen.of(:value(value))
+  answers[cell] = answer
   proof one_more_is_right(before, answers, cell, answer, cells, derive, earlier)
-  :value(value)
+  answer
 }

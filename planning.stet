@@ -54,7 +54,7 @@ type Draft<F: Key + Copy + Owned> { reference: Ref, fields: List<(F, Int)>, id: 
 
 // A field's content, or what to ask `derive` for it.
 type Cell<F: Key + Copy + Owned, V: Copy + Owned> =
-  | given(Content<V>)
+  | given(Stored<V>)
   | counter(Text, Int)
   // A formula, and the cell of each of its dependencies.
   | derived(Text, List<(F, Int)>)
@@ -351,11 +351,11 @@ fn Plan.run<F, V, R: Copy + Owned>(
   depth = @trail.size
   if rule is :one(_) | :many(_) { @enter_association(record, field) }
   cell: Cell<F, V> = match rule {
-    :value(value) => :given(:value(value))
+    :value(value) => :given(Frozen.of(:value(value)))
     :counter(name) => :counter(name, @draw(session, name))
     :derived(formula, dependencies) => :derived(formula, @settle_all(session, record, dependencies))
-    :one(link) => :given(:one(@follow(session, record, link)))
-    :many(links) => :given(:many(@follow_all(session, record, links)))
+    :one(link) => :given(Frozen.of(:one(@follow(session, record, link))))
+    :many(links) => :given(Frozen.of(:many(@follow_all(session, record, links))))
     :inherit(sought, _) => return @inherit(session, record, sought)
   }
 

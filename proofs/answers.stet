@@ -15,24 +15,23 @@ spec fn are_ordered<F: Key + Copy + Owned, V: Copy + Owned>(cells: [Cell<F, V>])
 spec fn known_content<F: Key + Copy + Owned, V: Copy + Owned>(
   cell: Int,
   cells: [Cell<F, V>],
-  answers: [V?],
-) -> Content<V>? {
+  answers: [Stored<V>?],
+) -> Stored<V>? {
   if (try cells.get(cell)) is :given(content) { return content }
-  answer = try answers.get(cell)
-  :value(try answer)
+  try answers.get(cell)
 }
 
-spec fn keeps_answers<V: Copy + Owned>(before: [V?], after: [V?]) -> Bool {
+spec fn keeps_answers<V: Copy + Owned>(before: [Stored<V>?], after: [Stored<V>?]) -> Bool {
   before.size == after.size
     and every at, answer in before { answer is none or identical(after[at], answer) }
 }
 
 // Whether `contents` has just these fields, as their cells hold them.
 spec fn are_contents<F: Key + Copy + Owned, V: Copy + Owned>(
-  contents: Map<F, Content<V>>,
+  contents: Map<F, Stored<V>>,
   fields: [(F, Int)],
   cells: [Cell<F, V>],
-  answers: [V?],
+  answers: [Stored<V>?],
 ) -> Bool {
   (every (field, _) in fields { contents.has(field) }) and every held, content in contents {
     any (field, cell) in fields {
@@ -42,13 +41,15 @@ spec fn are_contents<F: Key + Copy + Owned, V: Copy + Owned>(
 }
 
 spec fn are_right<F: Key + Copy + Owned, V: Copy + Owned, R: Copy + Owned, E>(
-  answers: [V?],
+  answers: [Stored<V>?],
   cells: [Cell<F, V>],
   derive: fn(Question<F, V, R>) -> V fails E,
   earlier: [Entry<F, V, R>],
 ) -> Bool {
   answers.size == cells.size and every at, answer in answers {
-    if answer is some(held) { cells[at].gives(held, cells, answers, derive, earlier) }
+    if answer is some(content) {
+      content is :value(held) and cells[at].gives(held, cells, answers, derive, earlier)
+    }
   }
 }
 
@@ -57,7 +58,7 @@ spec fn Cell.gives<F, V, R: Copy + Owned, E>(
   self,
   held: V,
   cells: [Cell<F, V>],
-  answers: [V?],
+  answers: [Stored<V>?],
   derive: fn(Question<F, V, R>) -> V fails E,
   earlier: [Entry<F, V, R>],
 ) -> Bool {
@@ -67,7 +68,7 @@ spec fn Cell.gives<F, V, R: Copy + Owned, E>(
     :given(_) => false
     :counter(name, number) =>
       derive(:counter(name, number)) returns value and identical(value, held)
-    :derived(formula, dependencies) => any inputs: Map<F, Content<V>> {
+    :derived(formula, dependencies) => any inputs: Map<F, Stored<V>> {
       are_contents(inputs, dependencies, cells, answers)
         and formula_gives(formula, inputs, held, derive, earlier)
     }
@@ -88,22 +89,22 @@ spec fn Draft.asks_for<F, V: Copy + Owned>(
 }
 
 proof fn one_more_is_right<F: Key + Copy + Owned, V: Copy + Owned, R: Copy + Owned, E>(
-  before: [V?],
-  after: [V?],
+  before: [Stored<V>?],
+  after: [Stored<V>?],
   cell: Int,
-  answer: V,
+  answer: Stored<V>,
   cells: [Cell<F, V>],
   derive: fn(Question<F, V, R>) -> V fails E,
   earlier: [Entry<F, V, R>],
 ) {
   require are_right(before, cells, derive, earlier), 0 <= cell < cells.size, before[cell] is none
-  require cells[cell].gives(answer, cells, before, derive, earlier)
+  require answer is :value(held) and cells[cell].gives(held, cells, before, derive, earlier)
   require identical(after, before.with_item_at(cell, some(answer)))
   claim are_right(after, cells, derive, earlier)
 }
 
 proof fn answers_stay_right<F: Key + Copy + Owned, V: Copy + Owned, R: Copy + Owned, E>(
-  answers: [V?],
+  answers: [Stored<V>?],
   cells: [Cell<F, V>],
   derive: fn(Question<F, V, R>) -> V fails E,
   earlier: [Entry<F, V, R>],
@@ -116,9 +117,9 @@ proof fn answers_stay_right<F: Key + Copy + Owned, V: Copy + Owned, R: Copy + Ow
 proof fn steps_were_answered<F: Key + Copy + Owned, V: Copy + Owned, R: Copy + Owned, E>(
   draft: Draft<F>,
   steps: SpecMap<F, Step<F>>,
-  contents: Map<F, Content<V>>,
+  contents: Map<F, Stored<V>>,
   cells: [Cell<F, V>],
-  answers: [V?],
+  answers: [Stored<V>?],
   derive: fn(Question<F, V, R>) -> V fails E,
   earlier: [Entry<F, V, R>],
 ) {
@@ -139,10 +140,10 @@ proof fn steps_were_answered<F: Key + Copy + Owned, V: Copy + Owned, R: Copy + O
 
 // Whether `contents` has just the fields of a table, as their cells hold them.
 spec fn fills<F: Key + Copy + Owned, V: Copy + Owned>(
-  contents: Map<F, Content<V>>,
+  contents: Map<F, Stored<V>>,
   table: SpecMap<F, Int>,
   cells: [Cell<F, V>],
-  answers: [V?],
+  answers: [Stored<V>?],
 ) -> Bool {
   (every field, _ in contents { table.has(field) }) and every field, cell in table {
     contents.has(field) and identical(contents.get(field), known_content(cell, cells, answers))
@@ -150,11 +151,11 @@ spec fn fills<F: Key + Copy + Owned, V: Copy + Owned>(
 }
 
 proof fn contents_match<F: Key + Copy + Owned, V: Copy + Owned>(
-  contents: Map<F, Content<V>>,
+  contents: Map<F, Stored<V>>,
   fields: [(F, Int)],
   table: SpecMap<F, Int>,
   cells: [Cell<F, V>],
-  answers: [V?],
+  answers: [Stored<V>?],
 ) {
   require is_listed(table, fields), are_contents(contents, fields, cells, answers)
   claim fills(contents, table, cells, answers)
@@ -164,9 +165,9 @@ proof fn step_was_answered<F: Key + Copy + Owned, V: Copy + Owned, R: Copy + Own
   step: Step<F>,
   field: F,
   table: SpecMap<F, Int>,
-  contents: Map<F, Content<V>>,
+  contents: Map<F, Stored<V>>,
   cells: [Cell<F, V>],
-  answers: [V?],
+  answers: [Stored<V>?],
   derive: fn(Question<F, V, R>) -> V fails E,
   earlier: [Entry<F, V, R>],
 ) {
@@ -175,7 +176,7 @@ proof fn step_was_answered<F: Key + Copy + Owned, V: Copy + Owned, R: Copy + Own
   claim step.gave(field, contents, derive, earlier)
 
   if step is :derived(_, dependencies) and cells[table.get(field) else 0] is :derived(_, listed) {
-    prove every inputs: Map<F, Content<V>> {
+    prove every inputs: Map<F, Stored<V>> {
       if are_contents(inputs, listed, cells, answers) { are_inputs(inputs, dependencies, contents) }
     }
   }

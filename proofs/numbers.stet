@@ -72,7 +72,7 @@ proof fn numbers_stay_unique<F: Key + Copy + Owned, V: Copy + Owned, R: Copy + O
   before: Session<F, V, R>,
   drafts: [Draft<F>],
   cells: [Cell<F, V>],
-  answers: [V?],
+  answers: [Stored<V>?],
   entries: [Entry<F, V, R>],
   drawn: Map<Text, Int>,
   counters: Map<Text, Int>,

@@ -7,7 +7,7 @@ spec fn Entry.completes(
   self,
   draft: Draft<F>,
   cells: [Cell<F, V>],
-  answers: [V?],
+  answers: [Stored<V>?],
   ledger: Ledger<F, V>,
 ) -> Bool {
   @reference == draft.reference
@@ -21,7 +21,7 @@ spec fn all_complete<F: Key + Copy + Owned, V: Copy + Owned, R: Copy + Owned>(
   start: Int,
   drafts: [Draft<F>],
   cells: [Cell<F, V>],
-  answers: [V?],
+  answers: [Stored<V>?],
   ledger: Ledger<F, V>,
 ) -> Bool {
   start >= 0
@@ -36,7 +36,7 @@ spec fn Ledger.became<F, V, R: Copy + Owned>(
   before: Session<F, V, R>,
   drafts: [Draft<F>],
   cells: [Cell<F, V>],
-  answers: [V?],
+  answers: [Stored<V>?],
 ) -> Bool {
   @is_sound(before, drafts, cells)
     and (every id, _ in @births { @positions.has(id) })
@@ -81,8 +81,8 @@ proof fn one_more_is_complete<F: Key + Copy + Owned, V: Copy + Owned, R: Copy + 
   drafts: [Draft<F>],
   done: Int,
   cells: [Cell<F, V>],
-  before: [V?],
-  after: [V?],
+  before: [Stored<V>?],
+  after: [Stored<V>?],
   ledger: Ledger<F, V>,
 ) {
   require 0 <= done < drafts.size, keeps_answers(before, after)
@@ -97,7 +97,7 @@ proof fn entry_matches<F: Key + Copy + Owned, V: Copy + Owned, R: Copy + Owned>(
   before: Session<F, V, R>,
   drafts: [Draft<F>],
   cells: [Cell<F, V>],
-  answers: [V?],
+  answers: [Stored<V>?],
   entries: [Entry<F, V, R>],
   id: Int,
 ) {
@@ -129,7 +129,7 @@ proof fn references_are_kept<F: Key + Copy + Owned, V: Copy + Owned, R: Copy + O
   before: Session<F, V, R>,
   drafts: [Draft<F>],
   cells: [Cell<F, V>],
-  answers: [V?],
+  answers: [Stored<V>?],
   entries: [Entry<F, V, R>],
 ) {
   require ledger.became(entries, before, drafts, cells, answers)
@@ -148,7 +148,7 @@ proof fn no_spare_is_stored<F: Key + Copy + Owned, V: Copy + Owned, R: Copy + Ow
   before: Session<F, V, R>,
   drafts: [Draft<F>],
   cells: [Cell<F, V>],
-  answers: [V?],
+  answers: [Stored<V>?],
   entries: [Entry<F, V, R>],
 ) {
   spec start = before.entries.size
@@ -166,7 +166,7 @@ proof fn held_is_associated<F: Key + Copy + Owned, V: Copy + Owned, R: Copy + Ow
   before: Session<F, V, R>,
   drafts: [Draft<F>],
   cells: [Cell<F, V>],
-  answers: [V?],
+  answers: [Stored<V>?],
   entries: [Entry<F, V, R>],
   at: Int,
 ) {
@@ -198,7 +198,7 @@ spec fn Ledger.led_to<F, V, R: Copy + Owned>(
   before: Session<F, V, R>,
   drafts: [Draft<F>],
   cells: [Cell<F, V>],
-  answers: [V?],
+  answers: [Stored<V>?],
 ) -> Bool {
   @became(after.entries, before, drafts, cells, answers)
     and identical(after.origins, @origins)
@@ -212,7 +212,7 @@ proof fn rules_are_kept<F: Key + Copy + Owned, V: Copy + Owned, R: Copy + Owned>
   before: Session<F, V, R>,
   drafts: [Draft<F>],
   cells: [Cell<F, V>],
-  answers: [V?],
+  answers: [Stored<V>?],
   after: Session<F, V, R>,
 ) {
   spec start = before.entries.size
@@ -229,7 +229,7 @@ proof fn record_keeps_rules<F: Key + Copy + Owned, V: Copy + Owned, R: Copy + Ow
   before: Session<F, V, R>,
   drafts: [Draft<F>],
   cells: [Cell<F, V>],
-  answers: [V?],
+  answers: [Stored<V>?],
   after: Session<F, V, R>,
   at: Int,
 ) {
@@ -294,7 +294,7 @@ proof fn field_keeps_rule<F: Key + Copy + Owned, V: Copy + Owned, R: Copy + Owne
   before: Session<F, V, R>,
   drafts: [Draft<F>],
   cells: [Cell<F, V>],
-  answers: [V?],
+  answers: [Stored<V>?],
   after: Session<F, V, R>,
   id: Int,
   at: Int,
@@ -327,7 +327,7 @@ proof fn links_are_kept<F: Key + Copy + Owned, V: Copy + Owned, R: Copy + Owned>
   before: Session<F, V, R>,
   drafts: [Draft<F>],
   cells: [Cell<F, V>],
-  answers: [V?],
+  answers: [Stored<V>?],
   after: Session<F, V, R>,
   id: Int,
   at: Int,

@@ -45,7 +45,7 @@ spec fn is_associated<F: Key + Copy + Owned, V: Copy + Owned, R: Copy + Owned>(
 }
 
 spec fn holds_reference<F: Key + Copy + Owned, V: Copy + Owned>(
-  contents: Map<F, Content<V>>,
+  contents: Map<F, Stored<V>>,
   reference: Ref,
 ) -> Bool {
   any _, content in contents { content.references().has(reference) }

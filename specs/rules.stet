@@ -47,11 +47,11 @@ spec fn Session.agrees_with_parent(self, position: Int) -> Bool {
 }
 
 // The final fields of a record's parent. There are none if it has no parent.
-spec fn Session.offered_to(self, entry: Entry<F, V, R>) -> SpecMap<F, Content<V>> {
+spec fn Session.offered_to(self, entry: Entry<F, V, R>) -> SpecMap<F, Stored<V>> {
   if entry.parent is some(at) and @entries.get(at) is some(parent) {
     SpecMap.of(parent.contents)
   } else {
-    SpecMap<F, Content<V>>()
+    SpecMap<F, Stored<V>>()
   }
 }
 
@@ -103,7 +103,7 @@ spec fn is_shared_as<F: Key + Copy + Owned, V: Copy + Owned>(
   reference.index < origins.size and origins[reference.index] is :shared(asked) and asked == name
 }
 
-spec fn Request.overrides_are_met(self, contents: Map<F, Content<V>>) -> Bool {
+spec fn Request.overrides_are_met(self, contents: Map<F, Stored<V>>) -> Bool {
   every position, (field, rule) in @overrides {
     if is_last_for_field(@overrides, position) { rule.is_met(field, contents) }
   }
@@ -111,7 +111,7 @@ spec fn Request.overrides_are_met(self, contents: Map<F, Content<V>>) -> Bool {
 
 // Whether a field holds the value or the existing record that its rule gives. For other rules, this
 // says nothing.
-spec fn Rule.is_met(self, field: F, contents: Map<F, Content<V>>) -> Bool {
+spec fn Rule.is_met(self, field: F, contents: Map<F, Stored<V>>) -> Bool {
   match self {
     :value(wanted) => contents.get(field) is some(:value(held)) and identical(held, wanted)
     :one(:existing(wanted)) => contents.get(field) is some(:one(held)) and held == wanted

@@ -33,7 +33,7 @@ spec fn Entry.was_made_by<F, V, R, E>(
 spec fn Step.gave<F, V: Copy + Owned, R: Copy + Owned, E>(
   self,
   field: F,
-  contents: Map<F, Content<V>>,
+  contents: Map<F, Stored<V>>,
   derive: fn(Question<F, V, R>) -> V fails E,
   earlier: [Entry<F, V, R>],
 ) -> Bool {
@@ -43,7 +43,7 @@ spec fn Step.gave<F, V: Copy + Owned, R: Copy + Owned, E>(
 spec fn Step.gives<F, V: Copy + Owned, R: Copy + Owned, E>(
   self,
   held: V,
-  contents: Map<F, Content<V>>,
+  contents: Map<F, Stored<V>>,
   derive: fn(Question<F, V, R>) -> V fails E,
   earlier: [Entry<F, V, R>],
 ) -> Bool {
@@ -52,7 +52,7 @@ spec fn Step.gives<F, V: Copy + Owned, R: Copy + Owned, E>(
   match self {
     :counter(name, number) =>
       derive(:counter(name, number)) returns value and identical(value, held)
-    :derived(formula, dependencies) => any inputs: Map<F, Content<V>> {
+    :derived(formula, dependencies) => any inputs: Map<F, Stored<V>> {
       are_inputs(inputs, dependencies, contents)
         and formula_gives(formula, inputs, held, derive, earlier)
     }
@@ -63,7 +63,7 @@ spec fn Step.gives<F, V: Copy + Owned, R: Copy + Owned, E>(
 // earlier records may be there yet. Reading a reference to any other would panic.
 spec fn formula_gives<F: Key + Copy + Owned, V: Copy + Owned, R: Copy + Owned, E>(
   formula: Str,
-  inputs: Map<F, Content<V>>,
+  inputs: Map<F, Stored<V>>,
   held: V,
   derive: fn(Question<F, V, R>) -> V fails E,
   earlier: [Entry<F, V, R>],
@@ -78,9 +78,9 @@ spec fn formula_gives<F: Key + Copy + Owned, V: Copy + Owned, R: Copy + Owned, E
 
 // Whether `inputs` has each dependency as it is in `contents`, and no other field.
 spec fn are_inputs<F: Key + Copy + Owned, V: Copy + Owned>(
-  inputs: Map<F, Content<V>>,
+  inputs: Map<F, Stored<V>>,
   dependencies: [F],
-  contents: Map<F, Content<V>>,
+  contents: Map<F, Stored<V>>,
 ) -> Bool {
   (every field in dependencies { inputs.has(field) }) and every field, content in inputs {
     dependencies.has(field) and identical(contents.get(field), some(content))
