@@ -5,10 +5,13 @@ import factories { Catalog, Factory, Fields, Question, Request, Session, build_a
 type Field = id | customer
 type Shop = Session<Field, Int, Int>
 
+type Ending = built | refused | derive_fails | assemble_fails
+type Mishap {}
+
 const batches = 100_000
 
 fn derive(question: Question<Field, Int, Int>) -> Int {
-  if question is :counter(_, number) { number } else { 0 }
+  if question is :counter(_, number) { number } else { fail Mishap {} }
 }
 
 fn assemble(_factory: Str, fields: Fields<Field, Int, Int>) -> Int { fields.value(:id) }
@@ -36,4 +39,43 @@ fn refuse_every_tenth() {
   if session.records() != List.filled_by(180_000, i => i + 1) { panic("the ids are wrong") }
 }
 
-fn main() { refuse_every_tenth() }
+// Each part of the session grows: its records, shared records, counters and settings. Its catalog
+// is large too.
+fn end_in_every_way() {
+  var session = Shop.new("shop", Catalog {
+    factories: List.filled_by(batches, turn => Factory {
+      name: "{turn}",
+      defaults: [(:id, :counter("{turn}")), (:customer, :one(:shared("{turn}")))],
+    }),
+    shared: List.filled_by(
+      batches,
+      turn => ("{turn}", Request { factory: "{turn}", overrides: [(:customer, :value(0))] }),
+    ),
+  })
+
+  for turn in 0..batches {
+    name = "{turn}"
+    ending = Ending.all[turn % 4]
+    first = Request<Field, Int> { factory: name }
+    second = match ending {
+      :built => first
+      :refused => Request { ..first, traits: ["unknown"] }
+      :derive_fails => Request { ..first, overrides: [(:id, :derived("unknown", []))] }
+      :assemble_fails => Request { ..first, overrides: [(:id, :many([]))] }
+    }
+
+    session.set_counter(name, 101)
+    is_built = try_batch(edit session, [first, second])
+    if is_built != (ending is :built)
+        or is_built != (session.shared_record(name) is not none)
+        or session.counter(name) != (if is_built { 103 } else { 100 })
+        or session.size() != 3 * (turn / 4 + 1) {
+      panic("batch {turn} should have ended as {ending}")
+    }
+  }
+}
+
+fn main() {
+  end_in_every_way()
+  refuse_every_tenth()
+}
