@@ -8,7 +8,7 @@
 2. When I override an association, no spare record is built.
 3. A derived field sees the final values of the fields that it depends on, in whatever order they were declared.
 4. Every reference points to a record that was built earlier in the same session, and it's the record that the reference was made for.
-5. Cycles, unknown traits and dangling references are refused. A call that's refused, or a build that fails, leaves my session exactly as it was, including the number that each counter gives next.
+5. Cycles, unknown traits and dangling references are refused. A call that's refused, or a build or a batch that fails, leaves my session exactly as it was, including its shared records and the number that each counter gives next.
 6. A counter never gives the same number twice in a session.
 7. A shared record is built once in a session, and everything that asks for it gets that one.
 8. An inherited field holds exactly what that field holds in the finished parent, even if my function answers differently each time it's called.
@@ -25,6 +25,7 @@
 - A record's parent is the record whose fresh association builds it. One that I ask for directly has none, and nor has a shared record. Only the direct parent is looked at.
 - With no field to inherit and no fallback, the build is refused. If the fallbacks are themselves inherits, the refusal names the last field sought.
 - A child can't inherit something that waits for that child. That's refused as a cycle, which is listed from the field that was reached twice.
+- A batch that's built in place is judged whole before my functions are called, so a later request's refusal is reported ahead of my function's failure on an earlier one. `build_all` reports whichever comes first.
 - Counters belong to the session, so factories that name the same one share it. A counter doesn't skip a number that an override used.
 - I can set the number that a counter gives next, from 1 to 1,000,000,000,000,000,000, even if the catalog doesn't name the counter. It then reads one less, and counts up by one, past that limit if need be. The latest setting counts.
 - A counter may be set back to any number that it hasn't given. One that it was only set to or jumped over, or that a failed build drew, hasn't been given. If a number is both out of range and given, it's refused as out of range.

@@ -159,11 +159,43 @@ test "ids start after the rows that the database already has" {
 - **The number is from 1 to 1,000,000,000,000,000,000,** and counting may go on past that. Any other is refused with `counter_out_of_range`.
 - **A counter still never repeats.** You can set it back to a number that it hasn't given. Setting it to one that it has is refused with `repeated_number`, and so is a build that counts up to one. Set it past those numbers to go on.
 
+## Batches
+`build_batch` builds several requests, all or none, and you can go on either way:
+
+```stet
+import test/factories { Catalog, Factory, Request, Session }
+
+type Field = id | name
+
+test "a batch that's refused uses up no ids" {
+  var session = Session<Field, Int, Int>.new("billing", Catalog {
+    factories: [Factory { name: "customer", defaults: [(:id, :counter("customers"))] }],
+  })
+
+  for second in ["customer", "unknown", "customer"] {
+    built = session.build_batch(
+      [Request { factory: "customer" }, Request { factory: second }],
+      question => if question is :counter(_, number) { number } else { 0 },
+      (_, fields) => fields.value(:id),
+    ) catch _ {
+      continue
+    }
+
+    expect built.size == 2
+  }
+
+  expect session.records() == [1, 2, 3, 4]
+}
+```
+
+Its cost doesn't grow with what the session already holds. `build_all` builds the same records, but returns a new session and leaves yours alone. So it copies the whole session on each call if you may use yours again, even just in a `catch`, and a loop of those gets slower as the session grows.
+
 ## Calls
 | Call | What it does |
 |-|-|
 | `Session.new(name, catalog)` | Starts a session. |
 | `session.build(request, derive, assemble)` | Updates the session in place. Returns the `record`, its `reference`, and the `associated` records built for it. |
+| `session.build_batch(requests, derive, assemble)` | Builds all or none, in place. Returns a list of what `build` would, one for each request. |
 | `build_all(session, requests, derive, assemble)` | Builds all or none. Returns what was `built` and an updated `session`, and leaves yours alone. |
 | `session.set_counter(name, number)` | Sets the number that a counter gives next. |
 | `session.get(reference)`, `fields(reference)`, `has(reference)` | Look up a record. |
@@ -173,9 +205,9 @@ test "ids start after the rows that the database already has" {
 | `fields.reference(f)`, `record(f)`, `linked(f)` | Follow a `:one` to its reference, its record or its fields. |
 | `fields.references(f)`, `records(f)`, `all_linked(f)` | Do the same for a `:many`. |
 
-A build fails with a `Refusal` for a cycle, a dangling reference, a missing dependency, a field with nothing to inherit, a number that its counter has already given, or an unknown factory, trait, shared record or overridden field. `build` finds these before it calls either of your functions. Your functions' own failures pass through, as does a `ReadError` if they ask for a field that they can't see.
+A build fails with a `Refusal` for a cycle, a dangling reference, a missing dependency, a field with nothing to inherit, a number that its counter has already given, or an unknown factory, trait, shared record or overridden field. `build` and `build_batch` find these before they call either of your functions. Your functions' own failures pass through, as does a `ReadError` if they ask for a field that they can't see.
 
-A reference works in the session that built its record, and in the copies, forks and batches made from that session afterward. Any other refuses it, even if it has the same name. For this, each build puts a hidden random stamp in its references. So two sessions that make the same calls give unequal references, with the same `index`. If you fake `Random` so that it repeats, give your sessions different names.
+A reference works in the session that built its record, and in the copies, forks and batches made from that session afterward. Any other refuses it, even if it has the same name. For this, each call that builds puts a hidden random stamp in its references. So two sessions that make the same calls give unequal references, with the same `index`. If you fake `Random` so that it repeats, give your sessions different names.
 
 Only the references in associations are checked. One inside a value of your own, whether it's in a `:value` or returned by `derive`, is stored even if it's another session's.
 
@@ -185,7 +217,7 @@ Of every session, including a fork:
 - A counter never gives the same number twice, however it was set. Two records can still have the same id, if you override one with a number that the counter also gives, or one inherits it.
 - A shared record is built at most once, and is in the session.
 
-Of every record that `build` or `build_all` adds, including those built for associations:
+Of every record that `build`, `build_batch` or `build_all` adds, including those built for associations:
 - **An override of any kind wins.** Each field follows its last override, or else the last trait asked for that sets it, or else its default, and there are no other fields.
   - A value or an existing record is stored as you gave it.
   - A fresh link points to a record that this call built from that link's request, and a shared link to the session's record of that name. A list has one reference for each link, in order.
@@ -197,11 +229,11 @@ Of every record that `build` or `build_all` adds, including those built for asso
 
 Of the calls:
 - `Session.new` gives an empty session with just your catalog's factories and shared requests.
-- A `build` that fails leaves the session exactly as it was, even if it's your function that fails.
-- `build` and `build_all` never change an earlier record. They return one new record for each request, in order, and `build` lists the others that it added in `associated`.
+- A `build` or a `build_batch` that fails leaves the session exactly as it was, even if it's your function that fails.
+- `build`, `build_batch` and `build_all` never change an earlier record. They return one new record for each request, in order, and `build` lists the others that it added in `associated`.
 - After `set_counter`, the counter reads one less than your number. No record and no other counter changes, and a call that's refused changes nothing.
 - `set_counter` refuses a number that's out of range, or that the counter has already given. That it accepts every other number is only tested.
-- Each number that `build` draws is above what its counter read just before that call.
+- Each number that `build` or `build_batch` draws is above what its counter read just before that call.
 - `fork` changes only the name, so it keeps the records, the counters, their settings and the shared records.
 
 ### Where the proofs stop
@@ -225,10 +257,11 @@ Random catalogs, requests, batches, forks and settings are compared with a slow,
 - which number a counter gives next, in a build or a batch
 - the order in which numbers are drawn, associations built and inherited fields settled
 - that a reference never finds another session's record, whether that's a copy, a fork, a batch's or a new one of the same name
-- that `build` refuses before it calls your functions, and never runs a rule that lost or an unused fallback
+- that `build` and `build_batch` refuse before they call your functions, and never run a rule that lost or an unused fallback
 - the `associated` records in a batch's results
 - that a list of 100,000 inheriting lines is built, and a chain of 50,000 associations that inherit nothing fits on the stack
 - that a counter can be set before each of 500,000 builds
+- that `build_batch` stays fast for 100,000 batches, and that 10,000 children share the memory of a list that they inherit
 
 ## What's checked at run time
 Each `:existing` reference that a build follows is checked against the session, and refused if it isn't one of its own. Each number that's drawn is checked against those that its counter gave before it was set. Lookups inside the package keep their guards, and panic if a bug of its own makes one miss.

@@ -254,71 +254,69 @@ pub fn Session.build<F, V, R, E>(
     identical(result.associated, @entries[old @size()..@size() - 1].map(entry => entry.record))
   }
 
-  // `Random.below` wouldn't do, since a generated test often gives it the same number twice.
-  var plan = Plan<F, V> {
-    stamp: clock.random_id(Int.max_value()),
-    ledger: proof_only(Ledger.after(self)),
-  }
-
-  reference = plan.add_record(self, request, none, proof_only(:fresh(request)))
-  Plan { drafts, cells, counters, shared_records, ledger, .. } = take plan
+  var plan = Plan<F, V>.after(self)
+  reference = plan.add_request(self, request)
   start = @entries.size
-  var answers = List<Stored<V>?>.filled(cells.size, none)
-  for done, draft in drafts {
-    invariant @entries.size == start + done and identical(@entries[..start], old @entries)
-    invariant are_right(answers, cells, derive, @entries)
-    invariant all_complete(@entries, start, drafts[..done], cells, answers, ledger)
-    invariant every position in start..@entries.size {
-      @entries[position].was_made_by(derive, assemble, @entries[..position])
-    }
+  @add(plan.into_additions(), derive, assemble)
+  proof overrides_follow(self, request, reference.index, start)
+  @built_from(start, reference)
+}
 
-    spec before = @entries
-    spec known = answers
-    proof steps_are_asked(ledger, old self, drafts, cells, done)
-    entry = finish(draft, cells, edit answers, @entries, ledger, derive, assemble) catch problem {
-      @entries.truncate(start)
-      fail problem
-    }
+// Builds several requests, all or none, and adds them to the session. If any of them fails, the
+// session is left as it was. Its cost doesn't depend on what the session already holds.
+pub fn Session.build_batch<F, V, R, E>(
+  edit self,
+  requests: [Request<F, V>],
+  derive: fn(Question<F, V, R>) -> V fails E,
+  assemble: fn(Str, Fields<F, V, R>) -> R fails E,
+) -> List<Built<R>> fails Refusal<F> | E uses Random {
+  claim if fails { identical(self, old self) }
 
-    @entries.push(entry)
-    proof {
-      answers_stay_right(answers, cells, derive, before, @entries)
-      one_more_is_complete(
-        before,
-        @entries[start + done],
-        start,
-        drafts,
-        done,
-        cells,
-        known,
-        answers,
-        ledger,
-      )
-    }
+  // There's one result for each request, in order.
+  claim if succeeds { @answers_all(requests, result, old @size()) }
+
+  // The rest is what `build` claims.
+  claim @continues(old self)
+  claim if succeeds { @follows_rules_from(old @size()) }
+  claim if succeeds {
+    every position in old @size()..@size() { @agrees_with_parent(position) }
   }
 
-  // Nothing can fail from here on.
-  put_all(edit @counters, counters)
-  put_all(edit @shared_records, shared_records)
-  @origins = proof_only(ledger.origins)
-  proof {
-    references_are_kept(ledger, old self, drafts, cells, answers, @entries)
-    no_spare_is_stored(ledger, old self, drafts, cells, answers, @entries)
-    numbers_stay_unique(ledger, old self, drafts, cells, answers, @entries, counters, @counters)
-    rules_are_kept(ledger, old self, drafts, cells, answers, self)
-    overrides_follow(self, request, reference.index, start)
-    children_agree(self, start)
+  claim if succeeds { @uses_final_values_from(old @size(), derive, assemble) }
+  claim if succeeds { @has_no_spare_from(old @size(), result) }
+  claim if succeeds { @counts_on_from(old self) }
+  claim if any request in requests { (old self).lacks_a_trait(request) } { fails }
+
+  var plan = Plan<F, V>.after(self)
+  references = plan.add_requests(self, requests)
+  additions = plan.into_additions()
+  var start = @entries.size
+  @add(additions, derive, assemble)
+
+  var built = List<Built<R>>()
+  for done, reference in references {
+    invariant @holds_all(references[..done], built)
+
+    built.push(@built_from(start, reference))
+    start = reference.index + 1
   }
 
+  proof batch_is_answered(self, additions, requests, references, built)
+  built
+}
+
+// What a request made, given the position of its first record and the reference of its last.
+fn Session.built_from(self, start: Int, take reference: Ref) -> Built<R> {
   Built {
     record: @entries[reference.index].record,
-    reference,
     associated: @entries[start..reference.index].map(entry => entry.record),
+    reference,
   }
 }
 
 // Builds several requests, all or none, and returns their records with an updated session. The one
-// that you pass is never changed, so it's copied if you use it again.
+// that you pass is never changed, so all of it is copied if you use it again, even just after a
+// failure. `build_batch` copies none of it.
 pub fn build_all<F: Key + Copy + Owned, V: Copy + Owned, R: Copy + Owned, E>(
   take session: Session<F, V, R>,
   requests: [Request<F, V>],

@@ -2,6 +2,87 @@
 
 part of factories
 
+// A plan that has ended. It no longer borrows from the session, so it can be added to it.
+type Additions<F: Key + Copy + Owned, V: Copy + Owned> {
+  drafts: List<Draft<F>>,
+  cells: List<Cell<F, V>>,
+  counters: Map<Text, Int>,
+  shared_records: Map<Text, Ref>,
+  ledger: ProofOnly<Ledger<F, V>>,
+}
+
+fn Plan.into_additions(take self) -> Additions<F, V> {
+  Plan { drafts, cells, counters, shared_records, ledger, .. } = take self
+  Additions { drafts, cells, counters, shared_records, ledger }
+}
+
+// Adds all that was planned, or nothing if one of the user's functions fails.
+fn Session.add<F, V, R, E>(
+  edit self,
+  additions: Additions<F, V>,
+  derive: fn(Question<F, V, R>) -> V fails E,
+  assemble: fn(Str, Fields<F, V, R>) -> R fails E,
+) fails E {
+  proved require additions.suit(self)
+  claim if fails { identical(self, old self) }
+  claim @continues(old self)
+  claim if succeeds { @ends_with(additions) and @counts_on_from(old self) }
+  claim if succeeds { @follows_rules_from(old @size()) }
+  claim if succeeds {
+    every position in old @size()..@size() { @agrees_with_parent(position) }
+  }
+
+  claim if succeeds { @uses_final_values_from(old @size(), derive, assemble) }
+
+  Additions { drafts, cells, counters, shared_records, ledger } = additions
+  start = @entries.size
+  var answers = List<Stored<V>?>.filled(cells.size, none)
+  for done, draft in drafts {
+    invariant @entries.size == start + done and identical(@entries[..start], old @entries)
+    invariant are_right(answers, cells, derive, @entries)
+    invariant all_complete(@entries, start, drafts[..done], cells, answers, ledger)
+    invariant every position in start..@entries.size {
+      @entries[position].was_made_by(derive, assemble, @entries[..position])
+    }
+
+    spec before = @entries
+    spec known = answers
+    proof steps_are_asked(ledger, old self, drafts, cells, done)
+    entry = finish(draft, cells, edit answers, @entries, ledger, derive, assemble) catch problem {
+      @entries.truncate(start)
+      fail problem
+    }
+
+    @entries.push(entry)
+    proof {
+      answers_stay_right(answers, cells, derive, before, @entries)
+      one_more_is_complete(
+        before,
+        @entries[start + done],
+        start,
+        drafts,
+        done,
+        cells,
+        known,
+        answers,
+        ledger,
+      )
+    }
+  }
+
+  // Nothing can fail from here on.
+  put_all(edit @counters, counters)
+  put_all(edit @shared_records, shared_records)
+  @origins = proof_only(ledger.origins)
+  proof {
+    references_are_kept(ledger, old self, drafts, cells, answers, @entries)
+    no_spare_is_stored(ledger, old self, drafts, cells, answers, @entries)
+    numbers_stay_unique(ledger, old self, drafts, cells, answers, @entries, counters, @counters)
+    rules_are_kept(ledger, old self, drafts, cells, answers, self)
+    children_agree(self, start)
+  }
+}
+
 // Computes the fields that a draft lacks, and assembles its record.
 fn finish<F: Key + Copy + Owned, V: Copy + Owned, R: Copy + Owned, E>(
   draft: Draft<F>,

@@ -3,7 +3,7 @@
 
 part of factories
 
-// What a build will add to the session.
+// What a build or a batch will add to the session.
 type Plan<F: Key + Copy + Owned, V: Copy + Owned> {
   // What tells this build's references from those of any other.
   stamp: Int,
@@ -15,7 +15,7 @@ type Plan<F: Key + Copy + Owned, V: Copy + Owned> {
   cells: List<Cell<F, V>> = [],
   // The catalog's associations that led to the record that's being planned, outermost first.
   trail: List<Visit<F>> = [],
-  // Whether any record so far has used a fallback.
+  // Whether any record of the latest request has used a fallback.
   has_fallen_back: Bool = false,
   // The fields that are being settled, with their records' outlines. Each waits for the next.
   waiting: List<(Int, F)> = [],
@@ -58,6 +58,62 @@ type Cell<F: Key + Copy + Owned, V: Copy + Owned> =
   | counter(Text, Int)
   // A formula, and the cell of each of its dependencies.
   | derived(Text, List<(F, Int)>)
+
+fn Plan.after<F, V, R: Copy + Owned>(session: Session<F, V, R>) -> Plan<F, V> uses Random {
+  // `Random.below` wouldn't do, since a generated test often gives it the same number twice.
+  Plan { stamp: clock.random_id(Int.max_value()), ledger: proof_only(Ledger.after(session)) }
+}
+
+// Plans a record that the user asked for, and returns the reference that it will have.
+fn Plan.add_request<F, V, R: Copy + Owned>(
+  edit self,
+  session: Session<F, V, R>,
+  request: Request<F, V>,
+) -> Ref fails Refusal<F> {
+  from session, request
+
+  proved require @is_ready(session)
+  claim if succeeds { @is_ready(session) and @extends(old self) }
+  claim if succeeds { @adds_no_spare(old self, [result]) }
+  claim if succeeds {
+    @ledger.answers(request, result, @drafts)
+      and result.index == session.size() + @drafts.size - 1
+      and @drafts.size > (old self).drafts.size
+      and result.factory == request.factory
+  }
+
+  claim if session.lacks_a_trait(request) { fails :unknown_trait(_, _) }
+
+  @has_fallen_back = false
+  @add_record(session, request, none, proof_only(:fresh(request)))
+}
+
+fn Plan.add_requests<F, V, R: Copy + Owned>(
+  edit self,
+  session: Session<F, V, R>,
+  requests: [Request<F, V>],
+) -> List<Ref> fails Refusal<F> {
+  from session, requests
+
+  proved require @is_ready(session)
+  claim if succeeds { @is_ready(session) and @extends(old self) }
+  claim if succeeds { @adds_no_spare(old self, result) }
+  claim if succeeds { @ledger.answers_all(requests, result, @drafts) }
+  claim if any request in requests { session.lacks_a_trait(request) } { fails }
+
+  var references = List<Ref>()
+  for done, request in requests {
+    invariant @is_ready(session) and @extends(old self) and @adds_no_spare(old self, references)
+    invariant @ledger.answers_all(requests[..done], references, @drafts)
+
+    spec before = self
+    spec earlier = references
+    references.push(@add_request(session, request))
+    proof steps_add_up(old self, before, self, earlier, [references[done]], references)
+  }
+
+  references
+}
 
 // Plans a record, after the records that it needs, and returns the reference that it will have.
 // This and `settle_all` are inline to save stack at each link of a chain of associations.

@@ -21,6 +21,12 @@ spec fn known_content<F: Key + Copy + Owned, V: Copy + Owned>(
   try answers.get(cell)
 }
 
+spec fn are_values<V: Copy + Owned>(answers: [Stored<V>?]) -> Bool {
+  every answer in answers {
+    if answer is some(content) { content is :value(_) }
+  }
+}
+
 spec fn keeps_answers<V: Copy + Owned>(before: [Stored<V>?], after: [Stored<V>?]) -> Bool {
   before.size == after.size
     and every at, answer in before { answer is none or identical(after[at], answer) }

@@ -2,6 +2,60 @@
 
 part of factories
 
+// This is `Session.answers`, for a draft.
+spec fn Ledger.answers(self, request: Request<F, V>, reference: Ref, drafts: [Draft<F>]) -> Bool {
+  draft = drafts.get(reference.index - @start) else return false
+  draft.reference == reference
+    and @births.get(draft.id) is some(birth)
+    and birth.parent is none
+    and @origins.get(reference.index) is some(:fresh(asked))
+    and identical(asked, request)
+}
+
+spec fn Ledger.answers_all(
+  self,
+  requests: [Request<F, V>],
+  references: [Ref],
+  drafts: [Draft<F>],
+) -> Bool {
+  references.size == requests.size
+    and (every at, request in requests { @answers(request, references[at], drafts) })
+    and every at in 1..references.size { references[at - 1].index < references[at].index }
+}
+
+// Whether these results have these references, and the session's records for them.
+spec fn Session.holds_all(self, references: [Ref], built: [Built<R>]) -> Bool {
+  built.size == references.size and every at, reference in references {
+    built[at].reference == reference
+      and @entries.get(reference.index) is some(entry)
+      and identical(entry.record, built[at].record)
+  }
+}
+
+proof fn batch_is_answered<F: Key + Copy + Owned, V: Copy + Owned, R: Copy + Owned>(
+  session: Session<F, V, R>,
+  additions: Additions<F, V>,
+  requests: [Request<F, V>],
+  references: [Ref],
+  built: [Built<R>],
+) {
+  spec ledger = additions.ledger
+
+  require session.ends_with(additions), session.holds_all(references, built)
+  require ledger.answers_all(requests, references, additions.drafts)
+  require every draft in additions.drafts {
+    references.has(draft.reference) or is_held(draft.reference, ledger.tables, additions.cells)
+  }
+
+  claim session.answers_all(requests, built, ledger.start)
+  claim session.has_no_spare_from(ledger.start, built)
+
+  prove every position in ledger.start..session.entries.size {
+    is_associated(session.entries, position)
+      or references.has(additions.drafts[position - ledger.start].reference)
+  }
+}
+
 proof fn answers_add_up<F: Key + Copy + Owned, V: Copy + Owned, R: Copy + Owned>(
   before: Session<F, V, R>,
   after: Session<F, V, R>,

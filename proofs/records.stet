@@ -2,6 +2,29 @@
 
 part of factories
 
+// Whether these come from a sound plan for a session, in which every record has become a draft.
+spec fn Additions.suit<F, V, R: Copy + Owned>(self, session: Session<F, V, R>) -> Bool {
+  @ledger.is_sound(session, @drafts, @cells)
+    and numbers_are_new(@ledger.tables, @counters, session)
+    and are_noted(@shared_records, @ledger.origins, @drafts, session, @ledger.origins.size)
+    and every id, _ in @ledger.births { @ledger.positions.has(id) }
+}
+
+// Whether a session's last records are these drafts, with the same origins, parents and holders.
+spec fn Session.ends_with(self, additions: Additions<F, V>) -> Bool {
+  ledger = additions.ledger
+  identical(@origins, ledger.origins)
+    and @entries.size == ledger.start + additions.drafts.size
+    and every at, draft in additions.drafts {
+      draft.reference.index == ledger.start + at
+        and @entries[ledger.start + at].reference == draft.reference
+        and @entries[ledger.start + at].parent == ledger.parent_of(draft.id)
+        and if is_held(draft.reference, ledger.tables, additions.cells) {
+          is_associated(@entries, ledger.start + at)
+        }
+    }
+}
+
 // Whether an entry has a draft's fields, as their cells hold them, and nothing else.
 spec fn Entry.completes(
   self,
@@ -41,6 +64,7 @@ spec fn Ledger.became<F, V, R: Copy + Owned>(
   @is_sound(before, drafts, cells)
     and (every id, _ in @births { @positions.has(id) })
     and drafts.size <= 1 << 56
+    and are_values(answers)
     and before.entries.is_prefix_of(entries)
     and all_complete(entries, before.entries.size, drafts, cells, answers, self)
 }
@@ -139,6 +163,23 @@ proof fn references_are_kept<F: Key + Copy + Owned, V: Copy + Owned, R: Copy + O
     every _, content in entries[before.entries.size + at].contents {
       every reference in content.references() { is_known(reference, before, drafts, at) }
     }
+  } by {
+    contents_resolve(entries[before.entries.size + at].contents, before, drafts, cells, answers, at)
+  }
+}
+
+proof fn contents_resolve<F: Key + Copy + Owned, V: Copy + Owned, R: Copy + Owned>(
+  contents: Map<F, Stored<V>>,
+  before: Session<F, V, R>,
+  drafts: [Draft<F>],
+  cells: [Cell<F, V>],
+  answers: [Stored<V>?],
+  at: Int,
+) {
+  require all_resolve(cells, drafts, before), are_values(answers), 0 <= at < drafts.size
+  require are_contents(contents, drafts[at].fields, cells, answers)
+  claim every _, content in contents {
+    every reference in content.references() { is_known(reference, before, drafts, at) }
   }
 }
 
@@ -154,10 +195,11 @@ proof fn no_spare_is_stored<F: Key + Copy + Owned, V: Copy + Owned, R: Copy + Ow
   spec start = before.entries.size
 
   require ledger.became(entries, before, drafts, cells, answers), all_point_back(entries)
-  require every at in 0..drafts.size - 1 { is_held(drafts[at].reference, ledger.tables, cells) }
 
-  claim every position in start..entries.size - 1 { is_associated(entries, position) } by {
-    held_is_associated(ledger, before, drafts, cells, answers, entries, position - start)
+  claim every at, draft in drafts {
+    if is_held(draft.reference, ledger.tables, cells) { is_associated(entries, start + at) }
+  } by {
+    held_is_associated(ledger, before, drafts, cells, answers, entries, at)
   }
 }
 

@@ -41,6 +41,14 @@ fn add_one(edit session: Session<F, V, R>) {
   _ = session.build(Request { factory: "customer" }, derive, assemble)
 }
 
+fn add_two(edit session: Session<F, V, R>) {
+  claim if fails { identical(session, old session) }
+  claim session.size() >= (old session).size()
+
+  request = Request<F, V> { factory: "customer" }
+  _ = session.build_batch([request, request], derive, assemble)
+}
+
 fn with_one_more(take session: Session<F, V, R>) -> Session<F, V, R> {
   claim if succeeds { result.name == (old session).name }
 
@@ -54,6 +62,7 @@ fn main() {
 
   session.set_counter("customers", 100)
   add_one(edit session)
+  add_two(edit session)
   Console.print("{with_one_more(session.fork("copy")).size()}")
 }
 END

@@ -106,12 +106,16 @@ fn kind_of(refusal: Refusal<Field>) -> Refused {
 // A session, beside the model of it.
 type Branch { world: World, model: Model }
 
-type Call = build(Request<Field, Int>) | build_all(List<Request<Field, Int>>) | set(Text, Int)
+type Call =
+  | build(Request<Field, Int>)
+  | build_all(List<Request<Field, Int>>)
+  | build_batch(List<Request<Field, Int>>)
+  | set(Text, Int)
 
 fn Call.requests(self) -> List<Request<Field, Int>> {
   match self {
     :build(request) => [request]
-    :build_all(requests) => requests
+    :build_all(requests) | :build_batch(requests) => requests
     :set(_, _) => []
   }
 }
@@ -124,6 +128,7 @@ fn Call.run(self, edit world: World) -> List<Built<Row>> {
       world = batch.session
       batch.built
     }
+    :build_batch(requests) => world.build_batch(requests, derive, assemble)
     :set(counter, number) => {
       world.set_counter(counter, number)
       []
@@ -194,7 +199,12 @@ fn Branch.compare_state(self, references: [Ref]) {
 // How a call ended, where `refused` is none if it succeeded.
 data Ending { call: Call, is_in_fork: Bool, refused: Refused? }
 
-fn compare_with_model(seed: u64, may_inherit: Bool = false, may_set: Bool = false) -> List<Ending> {
+fn compare_with_model(
+  seed: u64,
+  may_inherit: Bool = false,
+  may_set: Bool = false,
+  batches_in_place: Bool = false,
+) -> List<Ending> {
   var elsewhere = world_of([Factory { name: "a" }]).fork("elsewhere")
   foreign = make_ref(edit elsewhere, Request { factory: "a" })
 
@@ -224,7 +234,8 @@ fn compare_with_model(seed: u64, may_inherit: Bool = false, may_set: Bool = fals
     call: Call = if may_set and dice.rng.below(3) == 0 {
       :set(dice.pick(trait_names), dice.setting())
     } else if dice.rng.below(3) == 0 {
-      :build_all(List.filled_by(dice.rng.below(4), _ => dice.request(0)))
+      requests = List.filled_by(dice.rng.below(4), _ => dice.request(0))
+      if batches_in_place { :build_batch(requests) } else { :build_all(requests) }
     } else {
       :build(dice.request(0))
     }
@@ -282,6 +293,10 @@ test "the generated settings often succeed, and both they and builds are refused
   expect settings.count(it => it.refused == :repeated) >= 20
   expect endings.count(it => it.call is :build(_) and it.refused == :repeated) >= 20
   expect endings.count(it => it.call is :build_all(_) and it.refused == :repeated) >= 5
+}
+
+test "batches that are built in place agree with the model" (seed: u64, may_inherit: Bool) {
+  _ = compare_with_model(seed, may_inherit, may_set: each(false, true), batches_in_place: true)
 }
 
 test "an endless chain that hands down a growing sum is refused" {

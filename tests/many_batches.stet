@@ -1,6 +1,6 @@
 // Goes on after each of many batches that may fail. None may get slower as the session grows, or
 // this wouldn't finish in its script's time.
-import factories { Catalog, Factory, Fields, Question, Request, Session, build_all }
+import factories { Catalog, Factory, Fields, Question, Request, Session }
 
 type Field = id | customer
 type Shop = Session<Field, Int, Int>
@@ -18,8 +18,7 @@ fn assemble(_factory: Str, fields: Fields<Field, Int, Int>) -> Int { fields.valu
 
 // Returns whether the batch was built.
 fn try_batch(edit session: Shop, requests: [Request<Field, Int>]) -> Bool {
-  batch = build_all(session, requests, derive, assemble) catch _ { return false }
-  session = batch.session
+  _ = session.build_batch(requests, derive, assemble) catch _ { return false }
   true
 }
 
