@@ -19,7 +19,7 @@
 - A catalog that has two factories or shared records of one name, or a factory with two traits of one name, is refused when the session starts.
 - Anything else is judged build by build, and only for the rules that win. So an override can break a cycle, and a mistake in a rule that loses, or in an unused fallback, isn't reported.
 - An override is refused if the factory never sets its field and no formula depends on it. A fallback's formula counts as one, used or not. A child that inherits the field doesn't.
-- A factory may be associated with itself, as long as the chain ends, even if it only ends because a record inherits what an earlier one fell back on. Only the stack limits a chain's length, and 50,000 links fit.
+- A factory may be associated with itself, as long as the chain ends, even if it only ends because a record inherits what an earlier one fell back on. Only the stack limits a chain's length. 50,000 links fit, even if they hand a field down, directly or through one formula each, wherever it's declared.
 - Numbers are drawn, and associations built, in the order that their fields are first named: in the defaults, then the traits, then the overrides. An inherited field takes its turn among them, and a fallback that's used takes the turn that it would as a plain rule.
 - If a child inherits a field that hasn't had its turn, it's settled at that moment, after its dependencies in the order listed. It's settled once, however many children inherit it. Only the stack limits how many formulas deep its dependencies go, and 50,000 fit.
 - A record's parent is the record whose fresh association builds it. One that I ask for directly has none, and nor has a shared record. Only the direct parent is looked at.

@@ -128,6 +128,7 @@ test "lines follow their invoice" {
 - **The fallback is the field's rule if there's no parent, or it lacks the field.** It can be any rule, even another inherit. If it's `none`, the build is refused. A record that you ask for directly has no parent, and nor has a shared one. Only the direct parent is looked at.
 - **The parent's field is settled once,** however many children inherit it. If it hasn't had its turn when a child needs it, it's settled then, after its dependencies in the order listed.
 - **A child can't inherit something that waits for it,** such as the list that holds it, or a total over that list. That's refused as a cycle, which an override can break.
+- **A chain of 50,000 links fits in a built program,** even if it hands a field down, directly or through one formula at each link, wherever that's declared. Beyond that, the stack may be the limit, and the program stops with "The recursion is too deep".
 
 ## Setting a counter
 `set_counter` chooses the number that a counter gives next, and it counts up by one from there:
@@ -259,7 +260,7 @@ Random catalogs, requests, batches, forks and settings are compared with a slow,
 - that a reference never finds another session's record, whether that's a copy, a fork, a batch's or a new one of the same name
 - that `build` and `build_batch` refuse before they call your functions, and never run a rule that lost or an unused fallback
 - the `associated` records in a batch's results
-- that a list of 100,000 inheriting lines is built, and a chain of 50,000 associations that inherit nothing fits on the stack
+- that a list of 100,000 inheriting lines is built, and a chain of 50,000 associations fits on the stack, whether or not they inherit
 - that a counter can be set before each of 500,000 builds
 - that `build_batch` stays fast for 100,000 batches, and that 10,000 children share the memory of a list that they inherit
 

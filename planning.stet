@@ -17,8 +17,8 @@ type Plan<F: Key + Copy + Owned, V: Copy + Owned> {
   trail: List<Visit<F>> = [],
   // Whether any record of the latest request has used a fallback.
   has_fallen_back: Bool = false,
-  // The fields that are being settled, with their records' outlines. Each waits for the next.
-  waiting: List<(Int, F)> = [],
+  // The fields that are being settled. Each waits for the next.
+  waiting: List<Wait<F, V>> = [],
   // The last number drawn from each counter that this build uses.
   counters: Map<Text, Int> = Map(),
   // The shared records that are among the drafts.
@@ -41,9 +41,19 @@ type Outline<F: Key + Copy + Owned, V: Copy + Owned> {
   floor: ProofOnly<Size>,
 }
 
-// How far a field has got. One that's settled has a cell, which it shares with those that inherit
-// it.
-type Progress = untouched | waiting | settled(Int)
+// How far a field has got. One that's waiting has a position among those that are. One that's
+// settled has a cell, which it shares with those that inherit it.
+type Progress = untouched | waiting(Int) | settled(Int)
+
+// A field that's being settled.
+type Wait<F: Key + Copy + Owned, V: Copy + Owned> {
+  // Its record's outline.
+  record: Int,
+  field: F,
+  rule: read Rule<F, V>,
+  // How many of the fields that its rule reads have been asked for.
+  asked: Size = 0,
+}
 
 // One use of an association. `offered` is the fields that its children could inherit.
 type Visit<F: Key + Copy + Owned> { hop: Hop<F>, offered: List<F> = [] }
@@ -268,6 +278,7 @@ fn Plan.end<F, V, R: Copy + Owned>(
   take fields: List<(F, Int)>,
 ) -> Ref {
   proved require @is_ready(session)
+  proved require every wait in @waiting { wait.record < @outlines.size - 1 }
   proved require @outlines.last() is some(newest) and @ledger.has_fields(newest.id, fields)
   claim @is_sound(session) and @shares_once(session, result.index) and @keeps(old self)
   claim identical(self, Plan { ..old self, outlines: @outlines, ledger: @ledger, drafts: @drafts })
@@ -321,7 +332,8 @@ inline fn Plan.settle_all<F, V, R: Copy + Owned>(
   settled
 }
 
-// Returns a field's cell, and runs its rule if that hasn't been done yet.
+// Returns a field's cell. If it has none yet, its rule is run, after those of the fields that it
+// reads. They may lead up a whole chain of parents, so they wait in a list, and not on the stack.
 fn Plan.settle<F, V, R: Copy + Owned>(
   edit self,
   session: Session<F, V, R>,
@@ -335,50 +347,151 @@ fn Plan.settle<F, V, R: Copy + Owned>(
   claim if succeeds { @adds_no_spare(old self, []) }
   claim if succeeds { @ledger.cell_of(@outlines[record].id, field) == some(result) }
 
-  edit winner = @outlines[record].winners[field]
-  match winner.progress {
-    :settled(cell) => return cell
-    :waiting => fail @cycle_from(record, field)
-    :untouched => winner.progress = :waiting
+  start = @waiting.size
+  if @wait_for(session, record, field) is some(cell) { return cell }
+
+  spec whole = @trail
+  depth = @trail.size
+  var aside = List<Visit<F>>()
+  loop {
+    invariant @is_ready(session) and @grows_from(old self) and @adds_no_spare(old self, [])
+    invariant @waits_for(record, field, (old self).waiting)
+    invariant @is_at(record) and is_split(whole, @trail, aside)
+
+    if @next_need(session) is some((owner, needed)) {
+      _ = @wait_for(session, owner, needed)
+      continue
+    }
+
+    // What a parent builds isn't below the child that waits for it, so it may use the hop that led
+    // to the child.
+    last = @waiting[@waiting.size - 1]
+    if last.rule is :one(_) | :many(_) {
+      @move_trail(session, edit aside, @outlines[last.record].depth, proof_only(whole))
+    }
+
+    spec before = self
+    cell = @settle_last(session)
+    proof steps_add_up(old self, before, self, [], [], [])
+    if @waiting.size == start {
+      if not aside.is_empty() { @move_trail(session, edit aside, depth, proof_only(whole)) }
+      return cell
+    }
   }
-
-  rule = winner.rule
-  @waiting.push((record, field))
-
-  prove @ledger.lists_outlines(@outlines, session)
-  cell = @run(session, record, field, rule)
-  spec ran = self
-  _ = @waiting.pop()
-  @note_cell(session, record, field, cell, proof_only(rule))
-  proof all_stay_held(ran.ledger, @ledger, @cells, @cells)
-  cell
 }
 
-// Marks a waiting field as settled. The session and the rule are only for its claims.
-fn Plan.note_cell<F, V, R: Copy + Owned>(
+// Returns a field's cell if it's settled, and otherwise adds it to those that are waiting. The
+// session is only for its claims.
+fn Plan.wait_for<F, V, R: Copy + Owned>(
   edit self,
   session: Session<F, V, R>,
   record: Int,
   field: F,
-  cell: Int,
-  rule: ProofOnly<Rule<F, V>>,
-) {
+) -> Int? fails Refusal<F> {
   proved require @is_ready(session)
-    and @outlines.get(record) is some(outline)
-    and outline.is_waiting(field)
-    and identical(rule_in(@ledger.births[outline.id].winners, field), some(rule))
-    and @ledger.is_planned(rule, outline.id, cell, @cells)
-    and is_unused(step_of(rule, @cells[cell]), @ledger.tables, @counters, session)
-  claim @is_ready(session) and @keeps(old self)
-  claim @ledger.cell_of(@outlines[record].id, field) == some(cell)
+  claim if succeeds {
+    @is_ready(session) and have_same_places((old self).outlines, @outlines)
+  }
+
+  claim identical(self, Plan { ..old self, outlines: @outlines, waiting: @waiting })
+  claim if succeeds {
+    if result is some(cell) {
+      identical(@waiting, (old self).waiting)
+        and @ledger.cell_of(@outlines[record].id, field) == some(cell)
+    } else {
+      @waiting.last() is some(last)
+        and identical(@waiting, (old self).waiting + [last])
+        and last.record == record
+        and last.field == field
+    }
+  }
+
+  edit winner = @outlines[record].winners[field]
+  match winner.progress {
+    :settled(cell) => return cell
+    :waiting(position) => fail @cycle_from(position)
+    :untouched => winner.progress = :waiting(@waiting.size)
+  }
+
+  @waiting.push(Wait { record, field, rule: winner.rule })
+  prove @ledger.lists_outlines(@outlines, session)
+  prove are_waiting(@waiting, @outlines)
+  none
+}
+
+// Returns the next field that the last waiting one reads, with its record, or none if that's all.
+fn Plan.next_need<F, V, R: Copy + Owned>(edit self, session: Session<F, V, R>) -> (Int, F)? {
+  proved require @is_ready(session) and @waiting.size > 0
+  claim @is_ready(session) and identical(self, Plan { ..old self, waiting: @waiting })
+  claim @waiting.last() is some(last)
+    and (old self).waiting.last() is some(was)
+    and identical(@waiting[..@waiting.size - 1] + [was], (old self).waiting)
+    and identical(last, Wait { ..was, asked: last.asked })
+    and if result is some((owner, _)) { @are_near(owner, last.record) }
+
+  edit last = @waiting[@waiting.size - 1]
+  need = match last.rule {
+    :derived(_, dependencies) => (last.record, copy try dependencies.get(last.asked))
+    :inherit(sought, _) if last.asked == 0 => (@outlines[last.record].inherits_from(), copy sought)
+    else => return none
+  }
+
+  last.asked += 1
+  need
+}
+
+// Runs the rule of the last waiting field, and returns its cell.
+inline fn Plan.settle_last<F, V, R: Copy + Owned>(edit self, session: Session<F, V, R>) -> Int
+    fails Refusal<F> {
+  from session
+
+  proved require @is_ready(session) and @waiting.last() is some(last) and @is_at(last.record)
+  claim if succeeds { @is_ready(session) and @grows_from(old self) }
+  claim if succeeds { @adds_no_spare(old self, []) }
+  claim if succeeds {
+    identical(@trail, (old self).trail)
+      and (old self).waiting.last() is some(last)
+      and identical(@waiting + [last], (old self).waiting)
+      and @ledger.cell_of(@outlines[last.record].id, last.field) == some(result)
+  }
+
+  Wait { record, field, rule, .. } = copy @waiting[@waiting.size - 1]
+  cell = @run(session, record, field, rule)
+  spec ran = self
+  @note_cell(session, cell)
+  proof all_stay_held(ran.ledger, @ledger, @cells, @cells)
+  cell
+}
+
+// Marks the last waiting field as settled. The session is only for its claims.
+fn Plan.note_cell<F, V, R: Copy + Owned>(edit self, session: Session<F, V, R>, cell: Int) {
+  proved require @is_ready(session)
+    and @waiting.last() is some(last)
+    and @outlines.get(last.record) is some(outline)
+    and @ledger.is_planned(last.rule, outline.id, cell, @cells)
+    and is_unused(step_of(last.rule, @cells[cell]), @ledger.tables, @counters, session)
+  claim @is_ready(session) and @grows_from(old self)
+  claim identical(self, Plan {
+    ..old self,
+    outlines: @outlines,
+    ledger: @ledger,
+    waiting: @waiting,
+  })
+
+  claim (old self).waiting.last() is some(last)
+    and identical(@waiting + [last], (old self).waiting)
+    and @ledger.cell_of(@outlines[last.record].id, last.field) == some(cell)
   claim every reference in @cells[cell].references() { is_held(reference, @ledger.tables, @cells) }
 
   spec before = self
+  Wait { record, field, rule, .. } = @waiting.pop() else panic("a field is waiting")
+  prove @outlines[record].is_waiting(before.waiting[@waiting.size], @waiting.size)
   spec id = @outlines[record].id
   spec step = step_of(rule, @cells[cell])
   @outlines[record].winners[field].progress = :settled(cell)
   @ledger = proof_only(@ledger.with_field(id, field, cell, step))
 
+  prove are_waiting(@waiting, @outlines)
   proof {
     one_more_field(before.ledger, id, field, cell, rule, @drafts, @cells, session)
     one_more_step(before.ledger, id, field, cell, step, @counters, session)
@@ -386,7 +499,8 @@ fn Plan.note_cell<F, V, R: Copy + Owned>(
   }
 }
 
-// Returns the cell that a rule gives a field. It's a new one, unless the field is inherited.
+// Returns the cell that a rule gives a field. It's a new one, unless the field is inherited. The
+// fields that the rule reads have to be settled.
 fn Plan.run<F, V, R: Copy + Owned>(
   edit self,
   session: Session<F, V, R>,
@@ -409,10 +523,10 @@ fn Plan.run<F, V, R: Copy + Owned>(
   cell: Cell<F, V> = match rule {
     :value(value) => :given(Frozen.of(:value(value)))
     :counter(name) => :counter(name, @draw(session, name))
-    :derived(formula, dependencies) => :derived(formula, @settle_all(session, record, dependencies))
+    :derived(formula, dependencies) => :derived(formula, @cells_of(session, record, dependencies))
     :one(link) => :given(Frozen.of(:one(@follow(session, record, link))))
     :many(links) => :given(Frozen.of(:many(@follow_all(session, record, links))))
-    :inherit(sought, _) => return @inherit(session, record, sought)
+    :inherit(sought, _) => return @inherited_cell(session, record, sought)
   }
 
   @trail.truncate(depth)
@@ -446,38 +560,65 @@ fn Plan.add_cell<F, V, R: Copy + Owned>(
   @cells.size - 1
 }
 
-// Returns the cell of a field of a record's parent.
-fn Plan.inherit<F, V, R: Copy + Owned>(
-  edit self,
+// Returns each of these settled fields with its cell.
+fn Plan.cells_of<F, V, R: Copy + Owned>(
+  self,
+  session: Session<F, V, R>,
+  record: Int,
+  fields: [F],
+) -> List<(F, Int)> {
+  proved require @is_ready(session) and @is_at(record)
+  claim @ledger.tables.get(@outlines[record].id) is some(table)
+    and lists(result, fields, table.cells)
+
+  fields.map(field => (field, @outlines[record].settled_cell(field)))
+}
+
+// Returns the cell of a settled field of a record's parent.
+fn Plan.inherited_cell<F, V, R: Copy + Owned>(
+  self,
   session: Session<F, V, R>,
   record: Int,
   sought: F,
-) -> Int fails Refusal<F> {
-  from session
-
+) -> Int {
   proved require @is_ready(session) and @is_at(record)
-  claim if succeeds { @is_ready(session) and @extends(old self) }
-  claim if succeeds { @adds_no_spare(old self, []) }
-  claim if succeeds {
-    @ledger.births.get(@outlines[record].id) is some(birth)
-      and birth.parent is some(id)
-      and @ledger.cell_of(id, sought) == some(result)
-      and 0 <= result < @cells.size
-  }
+  claim @ledger.births.get(@outlines[record].id) is some(birth)
+    and birth.parent is some(id)
+    and @ledger.cell_of(id, sought) == some(result)
+    and 0 <= result < @cells.size
 
-  parent = @outlines[record].parent else panic("a record with no parent uses its fallbacks")
+  @outlines[@outlines[record].inherits_from()].settled_cell(sought)
+}
 
-  // What the parent builds isn't below the child, so it may use the hop that led to the child.
-  to_child = @trail.split_off(@outlines[parent].depth)
-  cell = @settle(session, parent, sought)
-  @trail.append(to_child)
+fn Outline.inherits_from(self) -> Int {
+  @parent else panic("a record with no parent uses its fallbacks")
+}
+
+fn Outline.settled_cell(self, field: F) -> Int {
+  :settled(cell) = @winners[field].progress else panic("a field is settled before it's read")
   cell
 }
 
 // Names the fields that have been waiting since one that's now needed again.
-fn Plan.cycle_from(self, record: Int, field: F) -> Refusal<F> {
-  start = @waiting.find((record, field)) else panic("the field is waiting")
-  :inheritance_cycle(@waiting[start..].map(((at, name)) => (copy @outlines[at].factory, name)))
+fn Plan.cycle_from(self, start: Int) -> Refusal<F> {
+  :inheritance_cycle(@waiting[start..].map(it => (copy @outlines[it.record].factory, it.field)))
+}
+
+// Makes the trail `depth` long. `aside` holds the rest of the whole trail, innermost first.
+fn Plan.move_trail<F, V, R: Copy + Owned>(
+  edit self,
+  session: Session<F, V, R>,
+  edit aside: List<Visit<F>>,
+  depth: Size,
+  whole: ProofOnly<List<Visit<F>>>,
+) {
+  proved require @is_ready(session) and is_split(whole, @trail, aside)
+  proved require every at in @trail.size..whole.size { whole[at].hop is not :by_sharing(_) }
+  claim @is_ready(session) and identical(self, Plan { ..old self, trail: @trail })
+  claim is_split(whole, @trail, aside) and @trail.size == depth
+
+  while @trail.size > depth { aside.push(@trail.remove(@trail.size - 1)) }
+  while @trail.size < depth { @trail.push(aside.remove(aside.size - 1)) }
 }
 
 // Returns the reference for an association, and plans its record if that's new.
@@ -610,6 +751,7 @@ fn dependencies_first<F: Key + Copy + Owned, V: Copy + Owned>(
   }
 
   var independent = List<F>(), derived = List<F>(), edges = List<(F, F)>()
+  independent.reserve(winners.size)
   for field, winner in winners {
     invariant independent.all_distinct(it => it) and derived.all_distinct(it => it)
     invariant every seen in independent {

@@ -22,6 +22,7 @@ spec fn Plan.is_sound<F, V, R: Copy + Owned>(self, session: Session<F, V, R>) ->
     and numbers_are_new(@ledger.tables, @counters, session)
     and @ledger.births.size == @drafts.size + @outlines.size
     and @ledger.lists_outlines(@outlines, session)
+    and are_waiting(@waiting, @outlines)
 }
 
 // Whether the outlines are records that aren't drafts yet, and have got as far as their tables say.
@@ -84,8 +85,50 @@ spec fn Outline.cell_of(self, field: F) -> Int? {
   }
 }
 
-spec fn Outline.is_waiting(self, field: F) -> Bool {
-  @winners.get(field) is some(winner) and winner.progress is :waiting
+// Whether each field in the list has its own rule, and is marked with its position there.
+spec fn are_waiting<F: Key + Copy + Owned, V: Copy + Owned>(
+  waiting: [Wait<F, V>],
+  outlines: [Outline<F, V>],
+) -> Bool {
+  opaque
+
+  every position, wait in waiting {
+    outlines.get(wait.record) is some(outline) and outline.is_waiting(wait, position)
+  }
+}
+
+spec fn Outline.is_waiting(self, wait: Wait<F, V>, position: Int) -> Bool {
+  @winners.get(wait.field) is some(winner)
+    and winner.progress is :waiting(marked)
+    and marked == position
+    and identical(winner.rule, wait.rule)
+}
+
+// Whether two records have the same part of the trail before their oldest ancestors.
+spec fn Plan.are_near(self, one: Int, another: Int) -> Bool {
+  @outlines.get(one) is some(first)
+    and @outlines.get(another) is some(second)
+    and first.floor == second.floor
+}
+
+// Whether the waiting fields are the earlier ones, this one, and then those of records near it.
+spec fn Plan.waits_for(self, record: Int, field: F, earlier: [Wait<F, V>]) -> Bool {
+  earlier.is_prefix_of(@waiting)
+    and @waiting.get(earlier.size) is some(first)
+    and first.record == record
+    and first.field == field
+    and every at in earlier.size..@waiting.size { @are_near(@waiting[at].record, record) }
+}
+
+// Whether `whole` is `trail`, and then `aside` in reverse.
+spec fn is_split<F: Key + Copy + Owned>(
+  whole: [Visit<F>],
+  trail: [Visit<F>],
+  aside: [Visit<F>],
+) -> Bool {
+  trail.size + aside.size == whole.size
+    and trail.is_prefix_of(whole)
+    and every at, visit in aside { identical(visit, whole[whole.size - 1 - at]) }
 }
 
 // Whether a field of this record may be settled now. No shared record has been begun since it was.
@@ -135,22 +178,24 @@ spec fn Plan.keeps(self, earlier: Plan<F, V>) -> Bool {
     and earlier.cells.is_prefix_of(@cells)
 }
 
-// Whether a plan has also finished each record that it began, and is back at the same one.
-spec fn Plan.extends(self, earlier: Plan<F, V>) -> Bool {
+// Whether a plan has also finished each record that it began.
+spec fn Plan.grows_from(self, earlier: Plan<F, V>) -> Bool {
   @keeps(earlier)
-    and identical(@trail, earlier.trail)
-    and still_wait(earlier.outlines, @outlines)
+    and have_same_places(earlier.outlines, @outlines)
     and every id in earlier.ledger.births.size..@ledger.births.size { @ledger.positions.has(id) }
 }
 
-spec fn still_wait<F: Key + Copy + Owned, V: Copy + Owned>(
+// Whether a plan is also back at the same field.
+spec fn Plan.extends(self, earlier: Plan<F, V>) -> Bool {
+  @grows_from(earlier) and identical(@trail, earlier.trail) and identical(@waiting, earlier.waiting)
+}
+
+spec fn have_same_places<F: Key + Copy + Owned, V: Copy + Owned>(
   before: [Outline<F, V>],
   after: [Outline<F, V>],
 ) -> Bool {
   before.size == after.size and every at, outline in before {
-    after[at].id == outline.id and after[at].floor == outline.floor and every field: F {
-      if outline.is_waiting(field) { after[at].is_waiting(field) }
-    }
+    after[at].id == outline.id and after[at].floor == outline.floor
   }
 }
 
@@ -171,9 +216,9 @@ proof fn steps_add_up<F: Key + Copy + Owned, V: Copy + Owned>(
   more: [Ref],
   roots: [Ref],
 ) {
-  require second.extends(first), third.extends(second), identical(roots, some_roots + more)
+  require second.grows_from(first), third.grows_from(second), identical(roots, some_roots + more)
   require second.adds_no_spare(first, some_roots), third.adds_no_spare(second, more)
-  claim third.extends(first) and third.adds_no_spare(first, roots)
+  claim third.grows_from(first) and third.adds_no_spare(first, roots)
 
   all_stay_held(second.ledger, third.ledger, second.cells, third.cells)
 }
