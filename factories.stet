@@ -256,9 +256,15 @@ pub fn Session.build<F, V, R, E>(
 
   var plan = Plan<F, V>.after(self)
   reference = plan.add_request(self, request)
+  additions = plan.into_additions()
   start = @entries.size
-  @add(plan.into_additions(), derive, assemble)
-  proof overrides_follow(self, request, reference.index, start)
+  prove additions.suit(self) and additions.ledger.start == start
+  @add(additions, derive, assemble)
+  proof {
+    request_is_answered(self, additions, request, reference)
+    overrides_follow(self, request, reference.index, start)
+  }
+
   @built_from(start, reference)
 }
 
@@ -291,6 +297,7 @@ pub fn Session.build_batch<F, V, R, E>(
   references = plan.add_requests(self, requests)
   additions = plan.into_additions()
   var start = @entries.size
+  prove additions.suit(self) and additions.ledger.start == start
   @add(additions, derive, assemble)
 
   var built = List<Built<R>>()

@@ -41,9 +41,7 @@ fn Session.add<F, V, R, E>(
     invariant @entries.size == start + done and identical(@entries[..start], old @entries)
     invariant are_right(answers, cells, derive, @entries)
     invariant all_complete(@entries, start, drafts[..done], cells, answers, ledger)
-    invariant every position in start..@entries.size {
-      @entries[position].was_made_by(derive, assemble, @entries[..position])
-    }
+    invariant all_made_by(@entries, start, derive, assemble)
 
     spec before = @entries
     spec known = answers
@@ -56,6 +54,7 @@ fn Session.add<F, V, R, E>(
     @entries.push(entry)
     proof {
       answers_stay_right(answers, cells, derive, before, @entries)
+      one_more_was_made(before, @entries, start, derive, assemble)
       one_more_is_complete(
         before,
         @entries[start + done],

@@ -70,6 +70,8 @@ type Cell<F: Key + Copy + Owned, V: Copy + Owned> =
   | derived(Text, List<(F, Int)>)
 
 fn Plan.after<F, V, R: Copy + Owned>(session: Session<F, V, R>) -> Plan<F, V> uses Random {
+  claim result.is_ready(session) and result.drafts.is_empty() and result.ledger.births.is_empty()
+
   // `Random.below` wouldn't do, since a generated test often gives it the same number twice.
   Plan { stamp: clock.random_id(Int.max_value()), ledger: proof_only(Ledger.after(session)) }
 }
@@ -587,7 +589,11 @@ fn Plan.inherited_cell<F, V, R: Copy + Owned>(
     and @ledger.cell_of(id, sought) == some(result)
     and 0 <= result < @cells.size
 
-  @outlines[@outlines[record].inherits_from()].settled_cell(sought)
+  parent = @outlines[@outlines[record].inherits_from()]
+  cell = parent.settled_cell(sought)
+  prove @ledger.cell_of(parent.id, sought) == some(cell)
+  proof cell_exists(@ledger, parent.id, sought, cell, @cells)
+  cell
 }
 
 fn Outline.inherits_from(self) -> Int {

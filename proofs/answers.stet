@@ -72,8 +72,7 @@ spec fn Cell.gives<F, V, R: Copy + Owned, E>(
 
   match self {
     :given(_) => false
-    :counter(name, number) =>
-      derive(:counter(name, number)) returns value and identical(value, held)
+    :counter(name, number) => is_answer(held, :counter(name, number), derive)
     :derived(formula, dependencies) => any inputs: Map<F, Stored<V>> {
       are_contents(inputs, dependencies, cells, answers)
         and formula_gives(formula, inputs, held, derive, earlier)
@@ -118,6 +117,19 @@ proof fn answers_stay_right<F: Key + Copy + Owned, V: Copy + Owned, R: Copy + Ow
 ) {
   require are_right(answers, cells, derive, earlier), earlier.is_prefix_of(later)
   claim are_right(answers, cells, derive, later)
+}
+
+proof fn one_more_was_made<F: Key + Copy + Owned, V: Copy + Owned, R: Copy + Owned, E>(
+  before: [Entry<F, V, R>],
+  after: [Entry<F, V, R>],
+  start: Int,
+  derive: fn(Question<F, V, R>) -> V fails E,
+  assemble: fn(Str, Fields<F, V, R>) -> R fails E,
+) {
+  require before.is_prefix_of(after), after.size == before.size + 1
+  require all_made_by(before, start, derive, assemble)
+  require after[before.size].was_made_by(derive, assemble, before)
+  claim all_made_by(after, start, derive, assemble)
 }
 
 proof fn steps_were_answered<F: Key + Copy + Owned, V: Copy + Owned, R: Copy + Owned, E>(

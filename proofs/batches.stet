@@ -1,4 +1,4 @@
-// What holds of a batch so far, and of its next build, holds of the two together.
+// Why the results of a build or a batch answer its requests.
 
 part of factories
 
@@ -23,6 +23,29 @@ spec fn Ledger.answers_all(
     and every at in 1..references.size { references[at - 1].index < references[at].index }
 }
 
+proof fn request_is_answered<F: Key + Copy + Owned, V: Copy + Owned, R: Copy + Owned>(
+  session: Session<F, V, R>,
+  additions: Additions<F, V>,
+  request: Request<F, V>,
+  reference: Ref,
+) {
+  spec ledger = additions.ledger
+
+  require session.ends_with(additions), additions.has_no_spare([reference])
+  require ledger.answers(request, reference, additions.drafts)
+
+  claim session.entries.get(reference.index) is some(entry)
+    and entry.reference == reference
+    and entry.parent is none
+    and identical(session.origins.get(reference.index), some(:fresh(request)))
+
+  claim every position in ledger.start..reference.index {
+    is_associated(session.entries, position)
+  } by {
+    prove additions.drafts[position - ledger.start].reference.index == position
+  }
+}
+
 // Whether these results have these references, and the session's records for them.
 spec fn Session.holds_all(self, references: [Ref], built: [Built<R>]) -> Bool {
   built.size == references.size and every at, reference in references {
@@ -43,9 +66,7 @@ proof fn batch_is_answered<F: Key + Copy + Owned, V: Copy + Owned, R: Copy + Own
 
   require session.ends_with(additions), session.holds_all(references, built)
   require ledger.answers_all(requests, references, additions.drafts)
-  require every draft in additions.drafts {
-    references.has(draft.reference) or is_held(draft.reference, ledger.tables, additions.cells)
-  }
+  require additions.has_no_spare(references)
 
   claim session.answers_all(requests, built, ledger.start)
   claim session.has_no_spare_from(ledger.start, built)
@@ -56,6 +77,7 @@ proof fn batch_is_answered<F: Key + Copy + Owned, V: Copy + Owned, R: Copy + Own
   }
 }
 
+// What holds of a batch so far, and of its next build, holds of the two together.
 proof fn answers_add_up<F: Key + Copy + Owned, V: Copy + Owned, R: Copy + Owned>(
   before: Session<F, V, R>,
   after: Session<F, V, R>,

@@ -325,6 +325,19 @@ spec fn is_held<F: Key + Copy + Owned, V: Copy + Owned>(
   }
 }
 
+proof fn cell_exists<F: Key + Copy + Owned, V: Copy + Owned>(
+  ledger: Ledger<F, V>,
+  id: Int,
+  field: F,
+  cell: Int,
+  cells: [Cell<F, V>],
+) {
+  require ledger.follows_rules(cells), ledger.cell_of(id, field) == some(cell)
+  claim 0 <= cell < cells.size
+
+  prove ledger.field_follows_rule(id, ledger.tables[id], field, cells)
+}
+
 // Every field that was settled is still as its rule says.
 proof fn all_stay_planned<F: Key + Copy + Owned, V: Copy + Owned>(
   before: Ledger<F, V>,

@@ -10,6 +10,13 @@ spec fn Additions.suit<F, V, R: Copy + Owned>(self, session: Session<F, V, R>) -
     and every id, _ in @ledger.births { @ledger.positions.has(id) }
 }
 
+// Whether each draft is one of `roots`, or is held by a field.
+spec fn Additions.has_no_spare(self, roots: [Ref]) -> Bool {
+  every draft in @drafts {
+    roots.has(draft.reference) or is_held(draft.reference, @ledger.tables, @cells)
+  }
+}
+
 // Whether a session's last records are these drafts, with the same origins, parents and holders.
 spec fn Session.ends_with(self, additions: Additions<F, V>) -> Bool {
   ledger = additions.ledger

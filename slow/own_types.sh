@@ -7,7 +7,7 @@ set -e
 failures=0
 
 # Takes the type of field names and one of them, the type of values and one that's made of `number`,
-# and the type of records and one that's made of `id`.
+# the type of records and one that's made of `id`, and what a formula makes of its `inputs`.
 prove_with_types() {
   cat > src/main.stet <<END
 must only panic explicitly
@@ -25,8 +25,10 @@ type V = $3
 type R = $5
 
 fn derive(question: Question<F, V, R>) -> V {
-  number = if question is :counter(_, drawn) { drawn } else { 0 }
-  $4
+  match question {
+    :counter(_, number) => $4
+    :derived(_, inputs) => $7
+  }
 }
 
 fn assemble(_factory: Str, fields: Fields<F, V, R>) -> R {
@@ -70,10 +72,12 @@ END
   stet prove --fresh || failures=$((failures + 1))
 }
 
-prove_with_types Field :id Int number Customer "Customer { id }"
-prove_with_types Text '"id"' Text '"#{number}"' Text id
-prove_with_types Column :key Value ":amount(number)" Record ":row(id)"
-prove_with_types Int 0 F64 "F64(number)" "List<F64>" "[id]"
-prove_with_types "(u8, Bool)" "(0, true)" "Int?" number "Int?" id
-prove_with_types Bool true Bool "number > 0" Bool id
+prove_with_types Field :id Int number Customer "Customer { id }" \
+  "max(inputs.linked(:owner).value(:id), inputs.record(:owner).id)"
+prove_with_types Text '"id"' Text '"#{number}"' Text id 'inputs.value("name")'
+prove_with_types Column :key Value ":amount(number)" Record ":row(id)" \
+  ":items(inputs.all_linked(:key).map(it => it.value(:key)))"
+prove_with_types Int 0 F64 "F64(number)" "List<F64>" "[id]" "1.5 * inputs.value(1)"
+prove_with_types "(u8, Bool)" "(0, true)" "Int?" number "Int?" id "inputs.records((1, true)).size"
+prove_with_types Bool true Bool "number > 0" Bool id "inputs.get(false) is none"
 [ $failures = 0 ]

@@ -11,8 +11,25 @@ spec fn Session.uses_final_values_from<F, V, R, E>(
   derive: fn(Question<F, V, R>) -> V fails E,
   assemble: fn(Str, Fields<F, V, R>) -> R fails E,
 ) -> Bool {
-  every position, entry in @entries {
-    if position >= start { entry.was_made_by(derive, assemble, @entries[..position]) }
+  all_made_by(@entries, start, derive, assemble)
+}
+
+// This and the other terms that call the user's functions are opaque, so that how long a proof
+// takes doesn't depend on what's in those.
+spec fn all_made_by<F: Key + Copy + Owned, V: Copy + Owned, R: Copy + Owned, E>(
+  entries: [Entry<F, V, R>],
+  start: Int,
+  derive: fn(Question<F, V, R>) -> V fails E,
+  assemble: fn(Str, Fields<F, V, R>) -> R fails E,
+) -> Bool {
+  opaque
+
+  every position, entry in entries {
+    position < start or any earlier: List<Entry<F, V, R>> {
+      earlier.size == position
+        and earlier.is_prefix_of(entries)
+        and entry.was_made_by(derive, assemble, earlier)
+    }
   }
 }
 
@@ -23,6 +40,8 @@ spec fn Entry.was_made_by<F, V, R, E>(
   assemble: fn(Str, Fields<F, V, R>) -> R fails E,
   earlier: [Entry<F, V, R>],
 ) -> Bool {
+  opaque
+
   (every field, step in @steps { step.gave(field, @contents, derive, earlier) })
     and assemble(@reference.factory, Fields { contents: @contents, earlier }) returns record
     and identical(record, @record)
@@ -50,8 +69,7 @@ spec fn Step.gives<F, V: Copy + Owned, R: Copy + Owned, E>(
   opaque
 
   match self {
-    :counter(name, number) =>
-      derive(:counter(name, number)) returns value and identical(value, held)
+    :counter(name, number) => is_answer(held, :counter(name, number), derive)
     :derived(formula, dependencies) => any inputs: Map<F, Stored<V>> {
       are_inputs(inputs, dependencies, contents)
         and formula_gives(formula, inputs, held, derive, earlier)
@@ -70,10 +88,20 @@ spec fn formula_gives<F: Key + Copy + Owned, V: Copy + Owned, R: Copy + Owned, E
 ) -> Bool {
   opaque
 
-  any built in 0..=earlier.size {
-    derive(:derived(formula, Fields { contents: inputs, earlier: earlier[..built] })) returns value
-      and identical(value, held)
+  any built: List<Entry<F, V, R>> {
+    built.is_prefix_of(earlier)
+      and is_answer(held, :derived(formula, Fields { contents: inputs, earlier: built }), derive)
   }
+}
+
+spec fn is_answer<F: Key + Copy + Owned, V: Copy + Owned, R: Copy + Owned, E>(
+  held: V,
+  question: Question<F, V, R>,
+  derive: fn(Question<F, V, R>) -> V fails E,
+) -> Bool {
+  opaque
+
+  derive(question) returns value and identical(value, held)
 }
 
 // Whether `inputs` has each dependency as it is in `contents`, and no other field.
