@@ -126,6 +126,7 @@ test "lines follow their invoice" {
 
 - **The child holds the parent's final content,** whatever rule gave it and wherever it's declared. An association comes as the same references, and builds nothing more. The content is shared, so a long list costs a child no more than a short one, unless your own function copies it. `get` and `references` read it without copying. The child's formulas see what it inherited, and the parent's can still read the finished children.
 - **The fallback is the field's rule if there's no parent, or it lacks the field.** It can be any rule, even another inherit. If it's `none`, the build is refused. A record that you ask for directly has no parent, and nor has a shared one. Only the direct parent is looked at.
+- **So a fallback can hide a mistake.** If the field is misspelled, or a record in between lacks it, the child gets the fallback without a word, and a euro order may get dollar lines. Leave the fallback out, by writing `none`, to get a `nothing_to_inherit` refusal instead.
 - **The parent's field is settled once,** however many children inherit it. If it hasn't had its turn when a child needs it, it's settled then, after its dependencies in the order listed.
 - **A child can't inherit something that waits for it,** such as the list that holds it, or a total over that list. That's refused as a cycle, which an override can break.
 - **A chain of 50,000 links fits in a built program,** even if it hands a field down, directly or through one formula at each link, wherever that's declared. Beyond that, the stack may be the limit, and the program stops with "The recursion is too deep".
