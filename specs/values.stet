@@ -15,7 +15,8 @@ spec fn Session.uses_final_values_from<F, V, R, E>(
 }
 
 // This and the other terms that call the user's functions are opaque, so that how long a proof
-// takes doesn't depend on what's in those.
+// takes doesn't depend on what's in those. They make each call in the condition of an `if` with no
+// `else`, where one that panics is just false. Elsewhere, it would leave the term with no value.
 spec fn all_made_by<F: Key + Copy + Owned, V: Copy + Owned, R: Copy + Owned, E>(
   entries: [Entry<F, V, R>],
   start: Int,
@@ -42,9 +43,12 @@ spec fn Entry.was_made_by<F, V, R, E>(
 ) -> Bool {
   opaque
 
-  (every field, step in @steps { step.gave(field, @contents, derive, earlier) })
-    and assemble(@reference.factory, Fields { contents: @contents, earlier }) returns record
-    and identical(record, @record)
+  if assemble(@reference.factory, Fields { contents: @contents, earlier }) returns record {
+    return identical(record, @record)
+      and every field, step in @steps { step.gave(field, @contents, derive, earlier) }
+  }
+
+  false
 }
 
 // Whether a field holds what `derive` makes of a step's number, or of its dependencies in
@@ -101,7 +105,8 @@ spec fn is_answer<F: Key + Copy + Owned, V: Copy + Owned, R: Copy + Owned, E>(
 ) -> Bool {
   opaque
 
-  derive(question) returns value and identical(value, held)
+  if derive(question) returns value { return identical(value, held) }
+  false
 }
 
 // Whether `inputs` has each dependency as it is in `contents`, and no other field.
