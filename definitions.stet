@@ -65,6 +65,11 @@ type Source = defaults | from_trait(Str) | overrides
 
 // A name that's used twice is refused, since one of its owners could never be asked for.
 fn Catalog.factories_by_name(self) -> Map<Text, Factory<F, V>> fails Refusal<F> {
+  claim if succeeds {
+    result.size == @factories.size
+      and every factory in @factories { identical(result.get(factory.name), some(factory)) }
+  }
+
   var by_name = Map<Text, Factory<F, V>>()
   for factory in @factories {
     if by_name.has(factory.name) { fail :duplicate_factory(factory.name) }
@@ -80,6 +85,11 @@ fn Catalog.factories_by_name(self) -> Map<Text, Factory<F, V>> fails Refusal<F> 
 }
 
 fn Catalog.shared_by_name(self) -> Map<Text, Request<F, V>> fails Refusal<F> {
+  claim if succeeds {
+    result.size == @shared.size
+      and every (name, request) in @shared { identical(result.get(name), some(request)) }
+  }
+
   var by_name = Map<Text, Request<F, V>>()
   for (name, request) in @shared {
     if by_name.has(name) { fail :duplicate_shared(name) }

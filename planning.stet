@@ -589,10 +589,13 @@ fn Plan.inherited_cell<F, V, R: Copy + Owned>(
     and @ledger.cell_of(id, sought) == some(result)
     and 0 <= result < @cells.size
 
-  parent = @outlines[@outlines[record].inherits_from()]
-  cell = parent.settled_cell(sought)
-  prove @ledger.cell_of(parent.id, sought) == some(cell)
-  proof cell_exists(@ledger, parent.id, sought, cell, @cells)
+  parent = @outlines[record].inherits_from()
+  cell = @outlines[parent].settled_cell(sought)
+  proof {
+    parent_is_listed(@ledger, @outlines, record, parent, sought, session)
+    cell_exists(@ledger, @outlines[parent].id, sought, cell, @cells)
+  }
+
   cell
 }
 
@@ -601,6 +604,8 @@ fn Outline.inherits_from(self) -> Int {
 }
 
 fn Outline.settled_cell(self, field: F) -> Int {
+  claim @cell_of(field) == some(result)
+
   :settled(cell) = @winners[field].progress else panic("a field is settled before it's read")
   cell
 }

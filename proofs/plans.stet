@@ -249,6 +249,22 @@ proof fn birth_is_right<F: Key + Copy + Owned, V: Copy + Owned, R: Copy + Owned>
   }
 }
 
+proof fn parent_is_listed<F: Key + Copy + Owned, V: Copy + Owned, R: Copy + Owned>(
+  ledger: Ledger<F, V>,
+  outlines: [Outline<F, V>],
+  record: Int,
+  parent: Int,
+  field: F,
+  session: Session<F, V, R>,
+) {
+  require ledger.lists_outlines(outlines, session)
+  require outlines.get(record) is some(child) and child.parent == some(parent)
+  claim 0 <= parent < record
+  claim ledger.births.get(outlines[record].id) is some(birth)
+    and birth.parent == some(outlines[parent].id)
+  claim ledger.cell_of(outlines[parent].id, field) == outlines[parent].cell_of(field)
+}
+
 proof fn one_more_outline<F: Key + Copy + Owned, V: Copy + Owned, R: Copy + Owned>(
   ledger: Ledger<F, V>,
   birth: Birth<F, V>,
