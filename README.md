@@ -240,13 +240,29 @@ Of the calls:
 
 ### Where the proofs stop
 - They don't say which number a counter gives next. It's only tested that it starts at 1 or at your number, counts up by one, and isn't moved by builds that don't use it. So is that `build_all` follows a setting at all.
-- They aren't checked for your types. `build` is checked for Int and the demo's types, `fork`, `set_counter` and `build_all` for Int, and `Session.new` for the demo's types. A claim of your own that relies on `build`'s may fail to prove in your project.
-- They cover a `derive` and an `assemble` that have no effects and can't panic. A `derive` that can panic, like those in the examples above, or that uses `Random`, is only tested. So is that a child still matches its parent when `derive` answers differently each time.
+- Here, they're checked for Int and for the types and functions of the demo and the test programs. Your project proves those that it needs again for your own, as the next section says.
+- They cover a `derive` and an `assemble` that have no effects, such as using `Random`. One that has is only tested. So is that a child still matches its parent when `derive` answers differently each time.
 - They say that a stored reference matches one of the session's records. That no other record matches it rests on its random stamp, and is only tested.
 - They don't say that a build succeeds, ends, or never panics.
 - They're about what the session stores and what your functions are passed. Reading that through `get`, `records` or the methods of `Fields` is only tested.
 
 The claims are in factories.stet, and their terms are in specs/.
+
+### Your own proofs
+A claim of yours can rely on the package's, with your own types and with only what `stet add` gives you:
+
+```stet fragment
+fn add_hero(edit session: Session<Field, Int, Hero>) -> Int {
+  claim if fails { identical(session, old session) }
+
+  session.build(Request { factory: "hero" }, derive, assemble).record.id
+}
+```
+
+- **Your functions may fail, panic or overflow.** The proof then covers the calls that return or fail, and says nothing about the session after a panic.
+- **They can't have effects.** With a `derive` that uses `Random`, the program runs, but such a claim isn't proved, and the prover names lines of this package. It may name them for an unproved guard of your own too, under `must only panic explicitly`. Mend your line first.
+- **`must not panic` can't cover a build,** since the package keeps its guards. `must only panic explicitly` can.
+- **The first proof takes about half a minute,** because the package's proofs are searched again for your types. That they're found is only tested, for several shapes of type and of function. If one is "not proved yet" for yours, try `stet prove --thorough`.
 
 ## What's only tested
 Random catalogs, requests, batches, forks and settings are compared with a slow, plain model. That and the examples cover:
