@@ -302,6 +302,7 @@ pub fn Session.build_batch<F, V, R, E>(
 
   var built = List<Built<R>>()
   for done, reference in references {
+    // Each result so far has its request's reference and record.
     invariant @holds_all(references[..done], built)
 
     built.push(@built_from(start, reference))

@@ -115,6 +115,7 @@ fn Plan.add_requests<F, V, R: Copy + Owned>(
 
   var references = List<Ref>()
   for done, request in requests {
+    // Each draft so far is in `references`, or is held by a field.
     invariant @is_ready(session) and @extends(old self) and @adds_no_spare(old self, references)
     invariant @ledger.answers_all(requests[..done], references, @drafts)
 
@@ -591,11 +592,7 @@ fn Plan.inherited_cell<F, V, R: Copy + Owned>(
 
   parent = @outlines[record].inherits_from()
   cell = @outlines[parent].settled_cell(sought)
-  proof {
-    parent_is_listed(@ledger, @outlines, record, parent, sought, session)
-    cell_exists(@ledger, @outlines[parent].id, sought, cell, @cells)
-  }
-
+  proof cell_exists(@ledger, @outlines[parent].id, sought, cell, @cells)
   cell
 }
 
@@ -673,6 +670,7 @@ fn Plan.follow_all<F, V, R: Copy + Owned>(
 
   var references = List<Ref>()
   for done, link in links {
+    // Each draft so far is in `references`, or is held by a field.
     invariant @is_ready(session) and @extends(old self) and @adds_no_spare(old self, references)
     invariant every reference in references { is_known(reference, session, @drafts, @drafts.size) }
     invariant @ledger.all_lead_to(links[..done], references, @outlines[record].id)

@@ -39,11 +39,7 @@ proof fn request_is_answered<F: Key + Copy + Owned, V: Copy + Owned, R: Copy + O
     and entry.parent is none
     and identical(session.origins.get(reference.index), some(:fresh(request)))
 
-  claim every position in ledger.start..reference.index {
-    is_associated(session.entries, position)
-  } by {
-    prove additions.drafts[position - ledger.start].reference.index == position
-  }
+  claim every position in ledger.start..reference.index { is_associated(session.entries, position) }
 }
 
 // Whether these results have these references, and the session's records for them.
@@ -70,11 +66,6 @@ proof fn batch_is_answered<F: Key + Copy + Owned, V: Copy + Owned, R: Copy + Own
 
   claim session.answers_all(requests, built, ledger.start)
   claim session.has_no_spare_from(ledger.start, built)
-
-  prove every position in ledger.start..session.entries.size {
-    is_associated(session.entries, position)
-      or references.has(additions.drafts[position - ledger.start].reference)
-  }
 }
 
 // What holds of a batch so far, and of its next build, holds of the two together.

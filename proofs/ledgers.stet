@@ -334,8 +334,6 @@ proof fn cell_exists<F: Key + Copy + Owned, V: Copy + Owned>(
 ) {
   require ledger.follows_rules(cells), ledger.cell_of(id, field) == some(cell)
   claim 0 <= cell < cells.size
-
-  prove ledger.field_follows_rule(id, ledger.tables[id], field, cells)
 }
 
 // Every field that was settled is still as its rule says.

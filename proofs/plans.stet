@@ -249,22 +249,6 @@ proof fn birth_is_right<F: Key + Copy + Owned, V: Copy + Owned, R: Copy + Owned>
   }
 }
 
-proof fn parent_is_listed<F: Key + Copy + Owned, V: Copy + Owned, R: Copy + Owned>(
-  ledger: Ledger<F, V>,
-  outlines: [Outline<F, V>],
-  record: Int,
-  parent: Int,
-  field: F,
-  session: Session<F, V, R>,
-) {
-  require ledger.lists_outlines(outlines, session)
-  require outlines.get(record) is some(child) and child.parent == some(parent)
-  claim 0 <= parent < record
-  claim ledger.births.get(outlines[record].id) is some(birth)
-    and birth.parent == some(outlines[parent].id)
-  claim ledger.cell_of(outlines[parent].id, field) == outlines[parent].cell_of(field)
-}
-
 proof fn one_more_outline<F: Key + Copy + Owned, V: Copy + Owned, R: Copy + Owned>(
   ledger: Ledger<F, V>,
   birth: Birth<F, V>,
@@ -309,6 +293,9 @@ proof fn one_more_field<F: Key + Copy + Owned, V: Copy + Owned, R: Copy + Owned>
 
   prove not ledger.tables[id].steps.has(field)
   prove after.extends(ledger)
+
+  // The fields that were settled keep their rules, and the new one has its own. As one search, this
+  // reaches the limit for some users' types.
   all_stay_planned(ledger, after, cells, cells)
   prove every at, table in after.tables {
     every other: F { after.field_follows_rule(at, table, other, cells) }
@@ -317,7 +304,6 @@ proof fn one_more_field<F: Key + Copy + Owned, V: Copy + Owned, R: Copy + Owned>
     cases at == id, other == field
   }
 
-  prove after.follows_rules(cells)
   prove after.lists_drafts(drafts, session)
 }
 
