@@ -1,5 +1,5 @@
 import factories { Factory, Request, Trait }
-import ./world { Field, World, assemble, derive, fresh, make, make_ref, world_of }
+import ./world { Field, Mishap, World, assemble, derive, fresh, make, make_ref, world_of }
 
 fn shop() -> World {
   world_of([
@@ -114,16 +114,14 @@ test "a list of associations can form a cycle, and can be overridden" {
   expect world.size() == 1
 }
 
-data Broken {}
-
 test "if the last record can't be assembled, its associations are taken back" {
   var world = shop()
   _ = make(edit world, Request { factory: "item" })
   before = world.records()
   expect world.build(Request { factory: "item" }, derive, (factory, fields) => {
-    if factory == "item" { fail Broken {} }
+    if factory == "item" { fail Mishap {} }
     assemble(factory, fields)
-  }) fails Broken {}
+  }) fails Mishap {}
 
   expect world.records() == before and world.counter("people") == 1
 }

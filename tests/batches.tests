@@ -1,8 +1,6 @@
 // Batches that are built in place, all or none.
 import factories { Catalog, Factory, Ref, Request, Trait, build_all }
-import ./world { Field, World, assemble, derive, fresh, make, world_of }
-
-type Mishap {}
+import ./world { Field, Mishap, World, assemble, derive, fresh, make, world_of }
 
 const credit = Request<Field, Int> { factory: "credit" }
 const customer = Request<Field, Int> { factory: "customer" }

@@ -1,6 +1,6 @@
 // The order in which the user's functions are called, which one that has effects can see.
-import factories { Factory, Request }
-import ./world { Field, World, assemble, derive, fresh, world_of }
+import factories { Factory, Question, Request, Session }
+import ./world { Listed, Row, assemble, derive, fresh, world_of }
 
 port Journal {
   note(call: Str)
@@ -13,10 +13,14 @@ Notebook is Journal {
 }
 
 // Builds a request, and lists the calls that it makes.
-pub fn calls_of(edit world: World, request: Request<Field, Int>) -> List<Text> {
+pub fn calls_of<F: Listed + Key + Copy + Owned, V: Copy + Owned, E>(
+  edit session: Session<F, V, Row<F, V>>,
+  request: Request<F, V>,
+  answer: fn(Question<F, V, Row<F, V>>) -> V fails E,
+) -> List<Text> {
   var notebook = Notebook {}
   with Journal = edit notebook {
-    _ = world.build(
+    _ = session.build(
       request,
       question => {
         Journal.note(match question {
@@ -24,7 +28,7 @@ pub fn calls_of(edit world: World, request: Request<Field, Int>) -> List<Text> {
           :derived(formula, _) => "{formula}"
         })
 
-        derive(question)
+        answer(question)
       },
       (factory, fields) => {
         Journal.note("assemble {factory}")
@@ -51,6 +55,6 @@ test "a record's counters and then its formulas are asked for just before it's a
     },
   ])
 
-  expect calls_of(edit world, Request { factory: "item" })
+  expect calls_of(edit world, Request { factory: "item" }, derive)
     == ["stock 2", "assemble person", "stock 1", "stock 3", "double", "sum", "assemble item"]
 }

@@ -1,5 +1,5 @@
 import factories { Factory, Request }
-import ./world { World, assemble, derive, make, world_of }
+import ./world { Mishap, World, assemble, derive, make, world_of }
 
 fn shop() -> World {
   world_of([
@@ -25,14 +25,12 @@ test "an overridden counter draws no number" {
   expect make(edit world, Request { factory: "item" }).value(:id) == 1
 }
 
-data Broken {}
-
 test "a build that fails gives its numbers back" {
   var world = shop()
   expect world.build(Request { factory: "pair" }, question => {
-    if question is :counter("stock", 2) { fail Broken {} }
+    if question is :counter("stock", 2) { fail Mishap {} }
     derive(question)
-  }, assemble) fails Broken {}
+  }, assemble) fails Mishap {}
 
   expect world.size() == 0
   expect make(edit world, Request { factory: "item" }).value(:id) == 1

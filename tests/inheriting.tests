@@ -1,6 +1,6 @@
 import factories { Catalog, Factory, Link, Request, Rule, Trait }
 import ./calls { calls_of }
-import ./world { Field, World, assemble, derive, fresh, make, world_of }
+import ./world { Field, Mishap, World, assemble, derive, fresh, make, world_of }
 
 type Rules = List<(Field, Rule<Field, Int>)>
 
@@ -65,7 +65,7 @@ test "an inherited field takes its turn, and settles its dependencies in the ord
     [(:id, :counter("stock")), (:total, :inherit(:total, none)), (:name, :counter("stock"))],
   )
 
-  expect calls_of(edit world, box()) == [
+  expect calls_of(edit world, box(), derive) == [
     "stock 3", "assemble person",
     "stock 1", "stock 2", "stock 4", "sum", "stock 5", "assemble part",
     "stock 6", "assemble box",
@@ -187,8 +187,6 @@ test "a child can inherit a sibling, unless that in turn inherits it" {
   expect world.records()[1].link(:name) == whole.link(:owner)
 }
 
-data Broken {}
-
 test "if a field that's settled early can't be derived, the session is left as it was" {
   var world = family(
     [(:parts, :one(part())), (:owner, fresh("person")), (:total, :derived("sum", [:owner]))],
@@ -198,9 +196,9 @@ test "if a field that's settled early can't be derived, the session is left as i
   _ = make(edit world, box())
   before = world.records()
   expect world.build(box(), question => {
-    if question is :derived(_, _) { fail Broken {} }
+    if question is :derived(_, _) { fail Mishap {} }
     derive(question)
-  }, assemble) fails Broken {}
+  }, assemble) fails Mishap {}
 
   expect world.records() == before and world.counter("stock") == 1
 }

@@ -1,13 +1,16 @@
 // An invoice whose lines inherit its id, its currency and its customer.
-import factories {
-  Catalog, Content, Factory, Fields, Link, Question, Ref, Request, Rule, Session, Trait,
-}
+import factories { Catalog, Factory, Link, Question, Ref, Request, Rule, Session, Trait }
+import ./calls { calls_of }
+import ./world { Listed, Row, assemble }
 
 type Field = id | currency | invoice_id | customer | cents | note | total | lines
 type Value = number(Int) | text(Text)
 type Rules = List<(Field, Rule<Field, Value>)>
-data Row { factory: Text, contents: Map<Field, Content<Value>> }
-type Billing = Session<Field, Value, Row>
+type Billing = Session<Field, Value, Row<Field, Value>>
+
+Field is Listed {
+  fn names() -> List<Field> { copy Field.all }
+}
 
 fn number(n: Int) -> Rule<Field, Value> { :value(:number(n)) }
 fn text(words: Str) -> Rule<Field, Value> { :value(:text(words)) }
@@ -49,36 +52,27 @@ fn billing() -> Billing {
   })
 }
 
-fn derive(question: Question<Field, Value, Row>) -> Value {
+fn derive(question: Question<Field, Value, Row<Field, Value>>) -> Value {
   match question {
     :counter(_, n) => :number(n)
-    :derived("total", inputs) => :number(inputs.records(:lines).sum(line => line.number(:cents)))
+    :derived("total", inputs) =>
+      :number(inputs.records(:lines).sum(line => number_in(line, :cents)))
     :derived(_, inputs) => inputs.linked(:customer).value(:currency)
   }
 }
 
-fn assemble(factory: Str, fields: Fields<Field, Value, Row>) -> Row {
-  var contents = Map<Field, Content<Value>>()
-  for field in Field.all {
-    if fields.get(field) is some(content) { contents[field] = content }
-  }
-
-  Row { factory, contents }
-}
-
-fn Row.number(self, field: Field) -> Int {
-  :value(:number(n)) = @contents[field] else panic("{field} should be a number")
+fn number_in(row: Row<Field, Value>, field: Field) -> Int {
+  some(:number(n)) = row.value(field) else panic("{field} should be a number")
   n
 }
 
-fn Row.currency(self) -> Text {
-  :value(:text(code)) = @contents[:currency] else panic("a currency should be text")
+fn currency_of(row: Row<Field, Value>) -> Text {
+  some(:text(code)) = row.value(:currency) else panic("a currency should be text")
   code
 }
 
-fn Row.customer(self) -> Ref {
-  :one(reference) = @contents[:customer] else panic("a customer should be an association")
-  reference
+fn customer_of(row: Row<Field, Value>) -> Ref {
+  row.link(:customer) else panic("a customer should be an association")
 }
 
 fn make(edit session: Billing, factory: Str, overrides: Rules = []) -> Ref {
@@ -87,33 +81,28 @@ fn make(edit session: Billing, factory: Str, overrides: Rules = []) -> Ref {
 
 fn factories_of(session: Billing) -> List<Text> { session.records().map(row => row.factory) }
 
-port Asked {
-  about(name: Str)
-}
-
 test "a plain invoice's lines have its id, currency and customer, each settled once" {
   var session = billing()
-  _ = session.build(Request { factory: "invoice" }, question => {
-    Asked.about(match question {
-      :counter(name, _) | :derived(name, _) => name
-    })
-
-    derive(question)
-  }, assemble)
+  expect calls_of(edit session, Request { factory: "invoice" }, derive) == [
+    "customers 1", "assemble customer",
+    "invoices 1", "currency", "assemble line",
+    "assemble line",
+    "total", "assemble invoice",
+  ]
 
   expect factories_of(session) == ["customer", "line", "line", "invoice"]
   rows = session.records()
   invoice = rows[3]
-  expect rows[0].number(:id) == 1 and invoice.customer().index == 0
-  expect invoice.number(:id) == 1 and invoice.currency() == "USD" and invoice.number(:total) == 2000
+  expect number_in(rows[0], :id) == 1 and customer_of(invoice).index == 0
+  expect number_in(invoice, :id) == 1
+    and currency_of(invoice) == "USD"
+    and number_in(invoice, :total) == 2000
   for line in rows[1..3] {
-    expect line.number(:invoice_id) == 1 and line.currency() == "USD"
-    expect line.customer() == invoice.customer()
+    expect number_in(line, :invoice_id) == 1 and currency_of(line) == "USD"
+    expect customer_of(line) == customer_of(invoice)
   }
 
   expect session.counter("customers") == 1 and session.counter("invoices") == 1
-  expect Asked.about.calls.map(call => call.args.name)
-    == ["customers", "invoices", "currency", "total"]
 }
 
 test "an override wins on the invoice, and on a line" {
@@ -122,9 +111,9 @@ test "an override wins on the invoice, and on a line" {
   _ = make(edit session, "invoice", [(:currency, text("EUR")), (:lines, :many(copy lines))])
   rows = session.records()
   expect factories_of(session) == ["customer", "line", "line", "invoice"]
-  expect rows.map(row => row.currency()) == ["USD", "EUR", "GBP", "EUR"]
-  expect rows[1].number(:cents) == 500 and rows[2].number(:cents) == 1000
-  expect rows[3].number(:total) == 1500
+  expect rows.map(row => currency_of(row)) == ["USD", "EUR", "GBP", "EUR"]
+  expect number_in(rows[1], :cents) == 500 and number_in(rows[2], :cents) == 1000
+  expect number_in(rows[3], :total) == 1500
 }
 
 test "lines follow a customer that already exists" {
@@ -132,7 +121,7 @@ test "lines follow a customer that already exists" {
   mine = make(edit session, "customer", [(:currency, text("JPY"))])
   _ = make(edit session, "invoice", [(:customer, :one(:existing(mine)))])
   expect factories_of(session) == ["customer", "line", "line", "invoice"]
-  expect session.records()[1..].all(row => row.currency() == "JPY" and row.customer() == mine)
+  expect session.records()[1..].all(row => currency_of(row) == "JPY" and customer_of(row) == mine)
   expect session.counter("customers") == 1
 }
 
@@ -140,9 +129,9 @@ test "with no parent, a line uses its fallbacks and a note is refused" {
   var session = billing()
   _ = make(edit session, "line")
   rows = session.records()
-  expect factories_of(session) == ["customer", "line"] and rows[0].number(:id) == 1
-  expect rows[1].number(:invoice_id) == 0 and rows[1].currency() == "USD"
-  expect rows[1].customer().index == 0
+  expect factories_of(session) == ["customer", "line"] and number_in(rows[0], :id) == 1
+  expect number_in(rows[1], :invoice_id) == 0 and currency_of(rows[1]) == "USD"
+  expect customer_of(rows[1]).index == 0
 
   expect make(edit session, "note") fails :nothing_to_inherit("note", :currency, :currency)
   expect session.records() == rows
@@ -154,10 +143,12 @@ test "a shared line has no parent" {
   expect factories_of(session) == ["customer", "line", "customer", "invoice"]
   rows = session.records()
   (fee, invoice) = (rows[1], rows[3])
-  expect rows[0].number(:id) == 1 and rows[2].number(:id) == 2
-  expect fee.number(:invoice_id) == 0 and fee.currency() == "USD" and fee.customer().index == 0
-  expect invoice.currency() == "EUR" and invoice.customer().index == 2
-  expect invoice.number(:total) == 1000
+  expect number_in(rows[0], :id) == 1 and number_in(rows[2], :id) == 2
+  expect number_in(fee, :invoice_id) == 0
+    and currency_of(fee) == "USD"
+    and customer_of(fee).index == 0
+  expect currency_of(invoice) == "EUR" and customer_of(invoice).index == 2
+  expect number_in(invoice, :total) == 1000
 }
 
 test "a note inherits what its line inherited" {
@@ -165,7 +156,7 @@ test "a note inherits what its line inherited" {
   noted = Request<Field, Value> { factory: "line", traits: ["noted"] }
   _ = make(edit session, "invoice", [(:currency, text("EUR")), (:lines, :many([:fresh(noted)]))])
   expect factories_of(session) == ["customer", "note", "line", "invoice"]
-  expect session.records().map(row => row.currency()) == ["USD", "EUR", "EUR", "EUR"]
+  expect session.records().map(row => currency_of(row)) == ["USD", "EUR", "EUR", "EUR"]
 }
 
 test "a line can't inherit the total that waits for it, unless that's overridden" {
@@ -182,8 +173,10 @@ test "a line can't inherit the total that waits for it, unless that's overridden
 
   _ = make(edit session, "invoice", overrides + [(:total, number(70))])
   rows = session.records()
-  expect factories_of(session) == ["customer", "line", "invoice"] and rows[0].number(:id) == 1
-  expect rows[1].number(:cents) == 70 and rows[2].number(:id) == 1 and rows[2].number(:total) == 70
+  expect factories_of(session) == ["customer", "line", "invoice"] and number_in(rows[0], :id) == 1
+  expect number_in(rows[1], :cents) == 70
+    and number_in(rows[2], :id) == 1
+    and number_in(rows[2], :total) == 70
 }
 
 test "a hundred thousand lines all follow their invoice" {
@@ -191,7 +184,9 @@ test "a hundred thousand lines all follow their invoice" {
   var session = billing()
   _ = make(edit session, "invoice", [(:lines, :many(List.filled(100_000, fresh("line"))))])
   rows = session.records()
-  expect rows.size == 100_002 and rows[0].factory == "customer" and rows[0].number(:id) == 1
-  expect rows[1..100_001].all(line => line.number(:invoice_id) == 1 and line.customer().index == 0)
-  expect rows[100_001].number(:total) == 100_000_000
+  expect rows.size == 100_002 and rows[0].factory == "customer" and number_in(rows[0], :id) == 1
+  expect rows[1..100_001].all(
+    line => number_in(line, :invoice_id) == 1 and customer_of(line).index == 0
+  )
+  expect number_in(rows[100_001], :total) == 100_000_000
 }

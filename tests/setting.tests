@@ -1,6 +1,6 @@
 // Setting the number that a counter gives next.
 import factories { Catalog, Factory, Link, Request, build_all }
-import ./world { Field, Row, World, assemble, derive, fresh, make }
+import ./world { Field, Mishap, Row, World, assemble, derive, fresh, make }
 
 const highest = 1_000_000_000_000_000_000
 
@@ -74,17 +74,15 @@ test "the latest setting counts, in a batch too" {
   expect batch.built.filter_map(it => it.record.value(:id)) == [40, 41, 42]
 }
 
-data Broken {}
-
 test "neither an override nor a build that fails uses up a setting" {
   var world = billing()
   world.set_counter("customers", 100)
   expect make(edit world, Request { factory: "customer", overrides: [(:id, :value(7))] }).value(:id)
     == 7
   expect world.build(Request { factory: "invoice" }, derive, (factory, fields) => {
-    if factory == "invoice" { fail Broken {} }
+    if factory == "invoice" { fail Mishap {} }
     assemble(factory, fields)
-  }) fails Broken {}
+  }) fails Mishap {}
 
   expect world.counter("customers") == 99
   expect next_id(edit world, "customer") == 100

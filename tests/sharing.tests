@@ -1,5 +1,5 @@
 import factories { Catalog, Factory, Request, build_all }
-import ./world { World, assemble, derive, make }
+import ./world { Mishap, World, assemble, derive, make }
 
 fn shop() -> World {
   World.new("shop", Catalog {
@@ -53,14 +53,12 @@ test "a shared record that's unknown or needs itself is refused" {
   expect world.size() == 0 and world.shared_record("ann") is none
 }
 
-data Broken {}
-
 test "a shared record from a build that failed is forgotten" {
   var world = shop()
   expect world.build(Request { factory: "item" }, derive, (factory, fields) => {
-    if factory == "item" { fail Broken {} }
+    if factory == "item" { fail Mishap {} }
     assemble(factory, fields)
-  }) fails Broken {}
+  }) fails Mishap {}
 
   expect world.shared_record("ann") is none
   expect make(edit world, Request { factory: "item" }).link(:owner)?.index == 0

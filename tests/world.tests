@@ -1,9 +1,24 @@
-// The types that the tests bring to the package. A record just lists what it was assembled from.
+// The types and helpers that the tests share.
 import factories { Catalog, Content, Factory, Fields, Question, Ref, Request, Rule, Session }
 
 pub type Field = id | name | price | tax | total | owner | parts
-pub data Row { factory: Text, contents: Map<Field, Content<Int>> }
 pub type World = Session<Field, Int, Row>
+
+// A record just lists what it was assembled from.
+pub data Row<F: Key + Copy + Owned = Field, V: Copy + Owned = Int> {
+  factory: Text,
+  contents: Map<F, Content<V>>,
+}
+
+// How a test's own `derive` or `assemble` fails.
+pub data Mishap {}
+
+// A type of field names that `assemble` can go through.
+pub trait Listed { names() -> List<Self> }
+
+pub Field is Listed {
+  fn names() -> List<Field> { copy Field.all }
+}
 
 pub fn world_of(factories: List<Factory<Field, Int>>) -> World {
   World.new("test", Catalog { factories })
@@ -19,9 +34,12 @@ pub fn derive(question: Question<Field, Int, Row>) -> Int {
   }
 }
 
-pub fn assemble(factory: Str, fields: Fields<Field, Int, Row>) -> Row {
-  var contents = Map<Field, Content<Int>>()
-  for field in Field.all {
+pub fn assemble<F: Listed + Key + Copy + Owned, V: Copy + Owned>(
+  factory: Str,
+  fields: Fields<F, V, Row<F, V>>,
+) -> Row<F, V> {
+  var contents = Map<F, Content<V>>()
+  for field in F.names() {
     if fields.get(field) is some(content) { contents[field] = content }
   }
 
@@ -41,12 +59,12 @@ pub fn fresh(factory: Str, traits: List<Text> = []) -> Rule<Field, Int> {
   :one(:fresh(Request { factory, traits }))
 }
 
-pub fn Row.value(self, field: Field) -> Int? {
+pub fn Row.value(self, field: F) -> V? {
   :value(value) = try @contents.get(field) else return none
   value
 }
 
-pub fn Row.link(self, field: Field) -> Ref? {
+pub fn Row.link(self, field: F) -> Ref? {
   :one(reference) = try @contents.get(field) else return none
   reference
 }
