@@ -1,4 +1,4 @@
-// Batches that are built in place, all or none.
+// Batches, which are all or none. `build_batch` builds in place, and `build_all` in a new session.
 import factories { Catalog, Factory, Ref, Request, Trait, build_all }
 import ./world { Field, Mishap, World, assemble, derive, fresh, make, world_of }
 
@@ -64,6 +64,22 @@ test "a batch is refused before either function is called" {
 test "an empty batch builds nothing" {
   var world = shop()
   expect world.build_batch([], derive, assemble).is_empty()
+  expect_untouched(world)
+}
+
+test "build_all returns its records and an updated session, and leaves the first one alone" {
+  world = shop()
+  batch = build_all(world, [credit, credit], derive, assemble)
+  expect batch.built.map(built => built.associated.size) == [1, 0]
+  expect batch.session.size() == 4 and batch.session.counter("customers") == 100
+  expect batch.built[1].record.link(:owner) == batch.session.shared_record("house")
+  expect_untouched(world)
+}
+
+test "build_all is refused as a whole" {
+  world = shop()
+  requests = [credit, Request { ..credit, factory: "itme" }]
+  expect build_all(world, requests, derive, assemble) fails :unknown_factory("itme")
   expect_untouched(world)
 }
 

@@ -1,4 +1,4 @@
-import factories { Catalog, Factory, Request, build_all }
+import factories { Catalog, Factory, Request }
 import ./world { Mishap, World, assemble, derive, make }
 
 fn shop() -> World {
@@ -69,25 +69,4 @@ test "two shared records can't have one name" {
     factories: [],
     shared: [("ann", Request { factory: "a" }), ("ann", Request { factory: "b" })],
   }) fails :duplicate_shared("ann")
-}
-
-test "a batch returns its records and an updated session, and leaves the first one alone" {
-  world = shop()
-  batch =
-    build_all(world, [Request { factory: "item" }, Request { factory: "item" }], derive, assemble)
-  expect batch.built.map(built => built.associated.size) == [1, 0]
-  expect batch.session.size() == 3 and batch.session.counter("people") == 1
-  expect batch.built[1].record.link(:owner) == batch.session.shared_record("ann")
-  expect world.size() == 0
-}
-
-test "a batch is refused as a whole" {
-  world = shop()
-  expect build_all(
-    world,
-    [Request { factory: "item" }, Request { factory: "itme" }],
-    derive,
-    assemble,
-  ) fails :unknown_factory("itme")
-  expect world.size() == 0 and world.shared_record("ann") is none
 }
