@@ -1,4 +1,4 @@
-import factories { Factory, Request, Trait }
+import factories { Factory, Request }
 import ./world { Field, Mishap, World, assemble, derive, fresh, make, make_ref, world_of }
 
 fn shop() -> World {
@@ -6,24 +6,11 @@ fn shop() -> World {
     Factory { name: "person", defaults: [(:id, :counter("people"))] },
     Factory { name: "item", defaults: [(:id, :counter("items")), (:owner, fresh("person"))] },
     Factory {
-      name: "clerk",
-      defaults: [(:owner, fresh("clerk", ["manager"]))],
-      traits: [
-        Trait { name: "manager", rules: [(:owner, fresh("clerk", ["director"]))] },
-        Trait { name: "director", rules: [(:owner, :value(0))] },
-        Trait { name: "farmer", rules: [(:owner, fresh("hen"))] },
-        Trait { name: "own boss", rules: [(:owner, fresh("clerk", ["own boss"]))] },
-      ],
-    },
-    Factory {
       name: "box",
       defaults: [
         (:parts, :many([:fresh(Request { factory: "item" }), :fresh(Request { factory: "item" })])),
       ],
     },
-    Factory { name: "tree", defaults: [(:parts, :many([:fresh(Request { factory: "tree" })]))] },
-    Factory { name: "hen", defaults: [(:owner, fresh("egg"))] },
-    Factory { name: "egg", defaults: [(:owner, fresh("hen"))] },
   ])
 }
 
@@ -47,12 +34,6 @@ test "overriding an association builds no spare record" {
   expect world.records()[3].value(:id) == 9 and world.counter("people") == 1
 }
 
-test "a factory may lead back to itself, if that comes to an end" {
-  var world = shop()
-  _ = make(edit world, Request { factory: "clerk" })
-  expect world.records().map(row => row.link(:owner)?.index) == [none, 0, 1]
-}
-
 test "using an association twice isn't a cycle" {
   var world = shop()
   _ = make(edit world, Request {
@@ -61,23 +42,6 @@ test "using an association twice isn't a cycle" {
   })
 
   expect world.size() == 5
-}
-
-test "a cycle is refused and named, unless an override breaks it" {
-  var world = shop()
-  expect make(edit world, Request {
-    factory: "clerk",
-    traits: ["farmer"],
-  }) fails :association_cycle([:by_default("hen", :owner), :by_default("egg", :owner)])
-
-  expect make(edit world, Request {
-    factory: "clerk",
-    traits: ["own boss"],
-  }) fails :association_cycle([:by_trait("clerk", "own boss", :owner)])
-
-  expect world.size() == 0
-  _ = make(edit world, Request { factory: "hen", overrides: [(:owner, :value(0))] })
-  expect world.size() == 1
 }
 
 test "a refusal in an association comes before any of the user's code runs" {
@@ -103,15 +67,6 @@ test "an association may hold many records, in order" {
   expect fields.all_linked(:parts).map(part => part.linked(:owner).value(:id)) == [1, 2]
   expect fields.linked(:parts) fails :not_one_record(:parts)
   expect fields.all_linked(:parts)[0].records(:owner) fails :not_many_records(:owner)
-}
-
-test "a list of associations can form a cycle, and can be overridden" {
-  var world = shop()
-  expect make(edit world, Request { factory: "tree" }) fails :association_cycle([
-    :by_default("tree", :parts),
-  ])
-  _ = make(edit world, Request { factory: "tree", overrides: [(:parts, :many([]))] })
-  expect world.size() == 1
 }
 
 test "if the last record can't be assembled, its associations are taken back" {

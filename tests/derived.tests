@@ -1,4 +1,4 @@
-import factories { Factory, Request, Rule, Trait }
+import factories { Catalog, Factory, Request, Rule, Session, Trait }
 import ./world { Field, World, assemble, derive, make, world_of }
 
 fn item_rules() -> List<(Field, Rule<Field, Int>)> {
@@ -102,4 +102,63 @@ test "a test can supply a dependency that has no default" {
   expect make(edit world, Request { factory: "item" }) fails :missing_dependency(_, :tax, :price)
   item = make(edit world, Request { factory: "item", overrides: [(:price, :value(4))] })
   expect item.value(:price) == 4 and item.value(:tax) == 8
+}
+
+type Place = defaults | in_trait | overrides
+
+// A "sum" formula, and where it's written. The dependencies may be ones that nothing sets.
+data Formula { place: Place, field: Field, dependencies: List<Field> }
+
+fn rules_in(formulas: [Formula], place: Place) -> List<(Field, Rule<Field, Int>)> {
+  formulas.filter(it => it.place == place).map(it => (it.field, :derived("sum", it.dependencies)))
+}
+
+// A refusal for a missing dependency tells the user what to supply, so supplying it has to work.
+test "a dependency that's reported missing can be set by an override" (formulas: List<Formula>) {
+  // A formula may only depend on later fields, so that there's no cycle.
+  acyclic = formulas.map(it => Formula {
+    ..it,
+    dependencies: it.dependencies.filter(other => Int(other) > Int(it.field)),
+  })
+
+  // Each formula's own field has a default, so only its dependencies can be unknown.
+  blanks = acyclic.map(it => (it.field, Rule<Field, Int>.value(0)))
+  var world = world_of([
+    Factory {
+      name: "item",
+      defaults: blanks + rules_in(acyclic, :defaults),
+      traits: [Trait { name: "x", rules: rules_in(acyclic, :in_trait) }],
+    },
+  ])
+
+  var request = Request { factory: "item", traits: ["x"], overrides: rules_in(acyclic, :overrides) }
+  var supplied = List<Field>()
+  loop {
+    item = make(edit world, request) catch :missing_dependency(_, _, dependency) {
+      expect not supplied.has(dependency)
+      supplied.push(dependency)
+      request.overrides.push((dependency, :value(7)))
+      continue
+    }
+
+    expect supplied.all(field => item.value(field) == 7)
+    return
+  }
+}
+
+test "ten thousand fields can each depend on the one declared next" {
+  var defaults = List<(Int, Rule<Int, Int>)>()
+  for i in 0..10_000 { defaults.push((i, :derived("{i + 1}", [i + 1]))) }
+  defaults.push((10_000, :value(0)))
+  var session =
+    Session<Int, Int, Int>.new("wide", Catalog { factories: [Factory { name: "row", defaults }] })
+  built = session.build(
+    Request { factory: "row" },
+    question => {
+      :derived(next, inputs) = question else panic("there are no counters")
+      inputs.value(next.to_int() else panic("a formula is named for its input")) + 1
+    },
+    (_, fields) => fields.value(0),
+  )
+  expect built.record == 10_000
 }
