@@ -5,9 +5,8 @@ import ./world { Field, Mishap, World, assemble, derive, fresh, make, world_of }
 const credit = Request<Field, Int> { factory: "credit" }
 const customer = Request<Field, Int> { factory: "customer" }
 
-// It has one customer, and the next is number 100.
-fn shop() -> World {
-  var world = World.new("shop", Catalog {
+fn empty_shop() -> World {
+  World.new("shop", Catalog {
     factories: [
       Factory { name: "customer", defaults: [(:id, :counter("customers"))] },
       Factory {
@@ -17,7 +16,11 @@ fn shop() -> World {
     ],
     shared: [("house", customer)],
   })
+}
 
+// It has one customer, and the next is number 100.
+fn shop() -> World {
+  var world = empty_shop()
   _ = make(edit world, customer)
   world.set_counter("customers", 100)
   world
@@ -26,6 +29,33 @@ fn shop() -> World {
 fn expect_untouched(world: World) {
   expect world.size() == 1 and world.shared_record("house") is none
   expect world.counter("customers") == 99 and world.counter("credits") == 0
+}
+
+test "a batch's shared record is associated with just the first request that needs it" {
+  var world = empty_shop()
+  built = world.build_batch([credit, customer, credit], derive, assemble)
+  expect built.map(it => it.record.factory) == ["credit", "customer", "credit"]
+  expect built.map(it => it.record.value(:id)) == [1, 2, 2]
+
+  house = world.get(world.shared_record("house") else panic("a credit needed it"))
+  expect house?.value(:id) == 1
+  expect built[0].associated == [world.records()[0]] and house == world.records()[0]
+  expect built[1].associated.is_empty() and built[2].associated.is_empty() and world.size() == 4
+}
+
+test "a batch that counts up to a number that was given uses up none" {
+  var world = empty_shop()
+  world.set_counter("customers", 10)
+  _ = make(edit world, customer)
+  world.set_counter("customers", 8)
+  expect world.build_batch(List.filled(3, customer), derive, assemble) fails :repeated_number(
+    "customers",
+    10,
+  )
+  expect world.size() == 1 and world.counter("customers") == 7
+
+  built = world.build_batch([customer, customer], derive, assemble)
+  expect built.map(it => it.record.value(:id)) == [8, 9]
 }
 
 test "a batch that fails in its last record leaves nothing behind" {

@@ -19,6 +19,18 @@ test "each counter counts from 1, across every field that names it" {
   expect world.counter("stock") == 3 and world.counter("unused") == 0
 }
 
+test "the last rule for a field takes the turn of the first" {
+  var world = world_of([
+    Factory {
+      name: "item",
+      defaults: [(:id, :value(0)), (:name, :counter("stock")), (:id, :counter("stock"))],
+    },
+  ])
+
+  item = make(edit world, Request { factory: "item" })
+  expect item.value(:id) == 1 and item.value(:name) == 2 and world.counter("stock") == 2
+}
+
 test "an overridden counter draws no number" {
   var world = shop()
   expect make(edit world, Request { factory: "item", overrides: [(:id, :value(50))] }).value(:id)
@@ -145,6 +157,25 @@ test "a setting is from 1 to 10^18, and counting goes on past that" {
   world.set_counter("customers", highest)
   expect next_id(edit world, "customer") == highest
   expect next_id(edit world, "customer") == highest + 1
+}
+
+test "a number that's out of range is refused for that, even if it has been given" {
+  var world = billing()
+  world.set_counter("customers", highest)
+  _ = world.build_batch(customers(2), derive, assemble)
+  expect world.set_counter("customers", highest + 1) fails :counter_out_of_range(
+    "customers",
+    highest + 1,
+  )
+  expect world.set_counter("customers", highest) fails :repeated_number("customers", highest)
+  expect next_id(edit world, "customer") == highest + 2
+}
+
+test "a counter can be set to a number that an override used, and gives it" {
+  var world = billing()
+  _ = make(edit world, Request { factory: "customer", overrides: [(:id, :value(5001))] })
+  world.set_counter("customers", 5001)
+  expect next_id(edit world, "customer") == 5001
 }
 
 test "a counter that no factory names can be set" {

@@ -3,7 +3,7 @@ import factories { Catalog, Factory, Link, Question, Ref, Request, Rule, Session
 import ./calls { calls_of }
 import ./world { Listed, Row, assemble }
 
-type Field = id | currency | invoice_id | customer | cents | note | total | lines
+type Field = id | currency | invoice_id | customer | cents | note | total | lines | invoice
 type Value = number(Int) | text(Text)
 type Rules = List<(Field, Rule<Field, Value>)>
 type Billing = Session<Field, Value, Row<Field, Value>>
@@ -157,6 +157,38 @@ test "a note inherits what its line inherited" {
   _ = make(edit session, "invoice", [(:currency, text("EUR")), (:lines, :many([:fresh(noted)]))])
   expect factories_of(session) == ["customer", "note", "line", "invoice"]
   expect session.records().map(row => currency_of(row)) == ["USD", "EUR", "EUR", "EUR"]
+}
+
+// The order has a currency, and the invoice between it and the line has none.
+fn orders(fallback: Rule<Field, Value>?) -> Billing {
+  Billing.new("orders", Catalog {
+    factories: [
+      Factory {
+        name: "order",
+        defaults: [(:currency, number(978)), (:invoice, :one(fresh("invoice")))],
+      },
+      Factory { name: "invoice", defaults: [(:lines, :many([fresh("line")]))] },
+      Factory { name: "line", defaults: [(:currency, :inherit(:currency, fallback))] },
+    ],
+  })
+}
+
+test "a line doesn't look past its invoice for a currency" {
+  var session = orders(number(840))
+  _ = make(edit session, "order")
+  expect factories_of(session) == ["line", "invoice", "order"]
+  expect number_in(session.records()[0], :currency) == 840
+
+  var strict = orders(none)
+  message = {
+    _ = make(edit strict, "order")
+    "built"
+  } catch problem {
+    "{problem}"
+  }
+
+  expect message == "line.currency has no parent with a field currency to inherit, and no fallback"
+  expect strict.size() == 0
 }
 
 test "a line can't inherit the total that waits for it, unless that's overridden" {

@@ -1,5 +1,5 @@
-import factories { Factory, ReadError, Refusal, Request }
-import ./world { Field, make_ref, world_of }
+import factories { Catalog, Factory, ReadError, Refusal, Request }
+import ./world { Field, World, make_ref, world_of }
 
 fn message(refusal: Refusal<Field>) -> Text { "{refusal}" }
 
@@ -33,11 +33,38 @@ expect message(:counter_out_of_range("items", -1))
   == "counter items can't be set to -1, which isn't from 1 to 1000000000000000000"
 
 expect message(:repeated_number("items", 7)) == "counter items has already given 7"
+expect message(:repeated_number("customers", 10)) == "counter customers has already given 10"
 
-expect "{ReadError<Field>.not_a_value(:owner)}" == "owner holds an association, and not a value"
+fn read_message(problem: ReadError<Field>) -> Text { "{problem}" }
+
+expect read_message(:not_a_value(:owner)) == "owner holds an association, and not a value"
+expect read_message(:missing(:name)) == "name isn't set, or isn't among the formula's dependencies"
+expect read_message(:not_one_record(:id)) == "id isn't an association with one record"
+
+expect read_message(:not_many_records(:owner))
+  == "owner isn't an association with a list of records"
 
 test "a dangling reference is named by its session, factory and position" {
   var world = world_of([Factory { name: "item" }])
   item = make_ref(edit world, Request { factory: "item" })
   expect message(:dangling_reference(item)) == "test/item#0 isn't a record of this session"
+}
+
+test "reading a record's fields in the wrong way says what each one isn't" {
+  var world = World.new("shop", Catalog {
+    factories: [
+      Factory { name: "customer", defaults: [(:id, :counter("customers"))] },
+      Factory {
+        name: "credit",
+        defaults: [(:id, :counter("credits")), (:owner, :one(:shared("house")))],
+      },
+    ],
+    shared: [("house", Request { factory: "customer" })],
+  })
+
+  fields = world.fields(make_ref(edit world, Request { factory: "credit" }))
+    else panic("it was just built")
+  expect fields.value(:name) fails :missing(:name)
+  expect fields.record(:id) fails :not_one_record(:id)
+  expect fields.records(:owner) fails :not_many_records(:owner)
 }
