@@ -1,4 +1,4 @@
-// Builds the 50,000 links that NOTES.md promises. Whether they fit depends on how much stack the
+// Builds the 50,000 links that README.md promises. Whether they fit depends on how much stack the
 // built program uses for each.
 import factories { Catalog, Factory, Link, Request, Rule, Session }
 

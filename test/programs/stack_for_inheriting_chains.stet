@@ -1,4 +1,4 @@
-// Hands a field down the 50,000 links that NOTES.md promises. If it's declared after the link, the
+// Hands a field down the 50,000 links that README.md promises. If it's declared after the link, the
 // last record asks for it while all the others are still unfinished.
 import factories { Catalog, Factory, Link, Request, Rule, Session }
 
