@@ -2,14 +2,7 @@
 # A user's unproved guard is blamed on their own line, and not on this package.
 set -e
 . test/helpers/user_project.sh
-
-# Makes a program of README.md's first example, in which an unknown formula gives 0.
-awk '/^```stet/ { on = 1; next } /^```/ { exit } on' "$package/README.md" | sed \
-  -e 's/^import .*/must only panic explicitly\n\n&/' \
-  -e 's/:derived(formula, _) => panic(.*/:derived(_, _) => 0/' \
-  -e 's/^test .*/fn main() {/' \
-  -e 's/expect guard.record .*/Console.print("{guard.record.health}")/' \
-  -e '/expect /d' > src/main.stet
+cp "$programs/unproved_guard.stet" src/main.stet
 line=$(grep -n '10 \* ' src/main.stet | cut -d: -f1)
 
 status=0
