@@ -8,7 +8,8 @@ pub module
 import clock
 import graph
 
-part definitions, fields, finishing, planning, refusals
+part catalogs, definitions, fields, finishing, refusals
+part planning, planning/winners
 part specs/references, specs/rules, specs/sessions, specs/values, specs/winners
 part proofs/answers, proofs/batches, proofs/ledgers, proofs/numbers, proofs/plans, proofs/records
 

@@ -245,35 +245,6 @@ fn Plan.begin<F, V, R: Copy + Owned>(
   order
 }
 
-// Puts its fallback in place of each inherit that the parent can't meet, and returns whether there
-// were any.
-fn fall_back<F: Key + Copy + Owned, V: Copy + Owned>(
-  factory: Str,
-  edit winners: Map<F, Winner<F, V>>,
-  parent: read Map<F, Winner<F, V>>?,
-) -> Bool fails Refusal<F> {
-  spec offered = fields_in(parent)
-
-  claim if succeeds { all_replace(winners, old winners, offered) }
-
-  var has_fallen_back = false
-  for field, edit winner in winners {
-    spec written = winner
-    while winner.rule is :inherit(sought, fallback)
-        and not (parent is some(fields) and fields.has(sought)) {
-      invariant identical(winner.rule.in_effect(offered), written.rule.in_effect(offered))
-      invariant winner.progress == written.progress
-
-      winner.rule = fallback else fail :nothing_to_inherit(factory, field, copy sought)
-      has_fallen_back = true
-    }
-
-    prove winner.replaces(written, offered)
-  }
-
-  has_fallen_back
-}
-
 // Turns the newest outline into a draft.
 fn Plan.end<F, V, R: Copy + Owned>(
   edit self,
