@@ -8,7 +8,7 @@ pub module
 import clock
 import graph
 
-part catalogs, definitions, fields, finishing, refusals
+part catalogs, counters, definitions, fields, finishing, refusals
 part planning, planning/winners
 part specs/references, specs/rules, specs/sessions, specs/values, specs/winners
 part proofs/answers, proofs/batches, proofs/ledgers, proofs/numbers, proofs/plans, proofs/records
@@ -47,13 +47,6 @@ pub type Session<F: Key + Copy + Owned, V: Copy + Owned, R: Copy + Owned> {
     first_number(@settings, name) <= (@counters.get(name) else 0) + 1
   }
 
-// The latest setting of a counter, which has counted up by one from `first` since then. `earlier`
-// is the numbers that it gave before.
-type Setting { first: Int = 1, earlier: Set<Int> = Set() }
-
-// The highest number that a counter can be set to. It may count on past it.
-const max_setting = 1_000_000_000_000_000_000
-
 // Points to a record. `index` is its position in `Session.records`, so it can serve as an id.
 pub type Ref {
   pub readonly session: Text,
@@ -68,17 +61,6 @@ Ref is Equal
 
 Ref is Shown {
   fn text(self) -> Text { "{@session}/{@factory}#{@index}" }
-}
-
-// A record, with the fields that it was assembled from.
-type Entry<F: Key + Copy + Owned, V: Copy + Owned, R: Copy + Owned> {
-  reference: Ref,
-  contents: Map<F, Stored<V>>,
-  record: R,
-  // The fields that `derive` was asked for. An inherited field isn't one of them.
-  steps: ProofOnly<SpecMap<F, Step<F>>>,
-  // The position of the record whose fresh association built it.
-  parent: ProofOnly<Int?>,
 }
 
 // What one request made.
@@ -178,21 +160,6 @@ pub fn Session.set_counter(edit self, name: Str, next: Int) fails Refusal<F> {
 
   @settings.get_or_insert(name, Setting {}).restart(last, next)
   @counters[name] = next - 1
-}
-
-// Remembers the numbers given up to `last`, and begins again at `next`.
-fn Setting.restart(edit self, last: Int, next: Int) {
-  claim @first == next
-  claim every number: Int {
-    @earlier.has(number) == ((old @earlier).has(number) or old @first <= number <= last)
-  }
-
-  for given in @first..=last { @earlier.add(given) }
-  @first = next
-}
-
-fn Session.gave_before_setting(self, counter: Str, number: Int) -> Bool {
-  @settings.get(counter) is some(setting) and setting.earlier.has(number)
 }
 
 // The shared record of this name, or none if no build has needed it yet.
@@ -314,15 +281,6 @@ pub fn Session.build_batch<F, V, R, E>(
   built
 }
 
-// What a request made, given the position of its first record and the reference of its last.
-fn Session.built_from(self, start: Int, take reference: Ref) -> Built<R> {
-  Built {
-    record: @entries[reference.index].record,
-    associated: @entries[start..reference.index].map(entry => entry.record),
-    reference,
-  }
-}
-
 // Builds several requests, all or none, and returns their records with an updated session. The one
 // that you pass is never changed, so all of it is copied if you use it again, even just after a
 // failure. `build_batch` copies none of it.
@@ -363,12 +321,4 @@ pub fn build_all<F: Key + Copy + Owned, V: Copy + Owned, R: Copy + Owned, E>(
   }
 
   Batch { built, session: updated }
-}
-
-fn put_all<T: Copy + Owned>(edit map: Map<Text, T>, changes: Map<Text, T>) {
-  claim every name: Text {
-    identical(map.get(name), changes.get(name) else (old map).get(name))
-  }
-
-  for name, value in changes { map[name] = value }
 }

@@ -2,6 +2,17 @@
 
 part of factories
 
+// A record, with the fields that it was assembled from.
+type Entry<F: Key + Copy + Owned, V: Copy + Owned, R: Copy + Owned> {
+  reference: Ref,
+  contents: Map<F, Stored<V>>,
+  record: R,
+  // The fields that `derive` was asked for. An inherited field isn't one of them.
+  steps: ProofOnly<SpecMap<F, Step<F>>>,
+  // The position of the record whose fresh association built it.
+  parent: ProofOnly<Int?>,
+}
+
 // A plan that has ended. It no longer borrows from the session, so it can be added to it.
 type Additions<F: Key + Copy + Owned, V: Copy + Owned> {
   drafts: List<Draft<F>>,
@@ -79,6 +90,23 @@ fn Session.add<F, V, R, E>(
     numbers_stay_unique(ledger, old self, drafts, cells, answers, @entries, counters, @counters)
     rules_are_kept(ledger, old self, drafts, cells, answers, self)
     children_agree(self, start)
+  }
+}
+
+fn put_all<T: Copy + Owned>(edit map: Map<Text, T>, changes: Map<Text, T>) {
+  claim every name: Text {
+    identical(map.get(name), changes.get(name) else (old map).get(name))
+  }
+
+  for name, value in changes { map[name] = value }
+}
+
+// What a request made, given the position of its first record and the reference of its last.
+fn Session.built_from(self, start: Int, take reference: Ref) -> Built<R> {
+  Built {
+    record: @entries[reference.index].record,
+    associated: @entries[start..reference.index].map(entry => entry.record),
+    reference,
   }
 }
 

@@ -701,15 +701,6 @@ fn Plan.enter_association(edit self, record: Int, field: F) fails Refusal<F> {
   @enter(Visit { hop, offered: if @has_fallen_back { outline.winners.keys() } else { [] } })
 }
 
-// A counter that was set back can count up to a number that it has given.
-fn Plan.draw<F, V, R: Copy + Owned>(edit self, session: Session<F, V, R>, counter: Str) -> Int
-    fails Refusal<F> {
-  number = (@counters.get(counter) else session.counter(counter)) + 1
-  if session.gave_before_setting(counter, number) { fail :repeated_number(counter, number) }
-  @counters[counter] = number
-  number
-}
-
 // Orders a record's fields so that each comes after those that it depends on. The fields that
 // aren't derived come first, as they were declared, which is the order that they draw numbers in.
 fn dependencies_first<F: Key + Copy + Owned, V: Copy + Owned>(
