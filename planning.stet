@@ -55,9 +55,6 @@ type Wait<F: Key + Copy + Owned, V: Copy + Owned> {
   asked: Size = 0,
 }
 
-// One use of an association. `offered` is the fields that its children could inherit.
-type Visit<F: Key + Copy + Owned> { hop: Hop<F>, offered: List<F> = [] }
-
 // A record that has all it needs apart from the user's functions. It has the cell of each field, in
 // the order to compute them.
 type Draft<F: Key + Copy + Owned> { reference: Ref, fields: List<(F, Int)>, id: ProofOnly<Int> }
@@ -581,238 +578,4 @@ fn Outline.settled_cell(self, field: F) -> Int {
 // Names the fields that have been waiting since one that's now needed again.
 fn Plan.cycle_from(self, start: Int) -> Refusal<F> {
   :inheritance_cycle(@waiting[start..].map(it => (copy @outlines[it.record].factory, it.field)))
-}
-
-// Makes the trail `depth` long. `aside` holds the rest of the whole trail, innermost first.
-fn Plan.move_trail<F, V, R: Copy + Owned>(
-  edit self,
-  session: Session<F, V, R>,
-  edit aside: List<Visit<F>>,
-  depth: Size,
-  whole: ProofOnly<List<Visit<F>>>,
-) {
-  proved require @is_ready(session) and is_split(whole, @trail, aside)
-  proved require every at in @trail.size..whole.size { whole[at].hop is not :by_sharing(_) }
-  claim @is_ready(session) and identical(self, Plan { ..old self, trail: @trail })
-  claim is_split(whole, @trail, aside) and @trail.size == depth
-
-  while @trail.size > depth { aside.push(@trail.remove(@trail.size - 1)) }
-  while @trail.size < depth { @trail.push(aside.remove(aside.size - 1)) }
-}
-
-// Returns the reference for an association, and plans its record if that's new.
-fn Plan.follow<F, V, R: Copy + Owned>(
-  edit self,
-  session: Session<F, V, R>,
-  record: Int,
-  link: Link<F, V>,
-) -> Ref fails Refusal<F> {
-  from session, link
-
-  proved require @is_ready(session) and @is_at(record)
-  claim if succeeds { @is_ready(session) and @extends(old self) }
-  claim if succeeds { is_known(result, session, @drafts, @drafts.size) }
-  claim if succeeds { @ledger.leads_to(link, result, @outlines[record].id) }
-  claim if succeeds { @adds_no_spare(old self, [result]) }
-
-  match link {
-    :fresh(request) => @add_record(session, request, record, proof_only(link))
-    :shared(name) => @share(session, name)
-    :existing(known) => if session.has(known) { known } else { fail :dangling_reference(known) }
-  }
-}
-
-fn Plan.follow_all<F, V, R: Copy + Owned>(
-  edit self,
-  session: Session<F, V, R>,
-  record: Int,
-  links: [Link<F, V>],
-) -> List<Ref> fails Refusal<F> {
-  from session, links
-
-  proved require @is_ready(session) and @is_at(record)
-  claim if succeeds { @is_ready(session) and @extends(old self) }
-  claim if succeeds {
-    every reference in result { is_known(reference, session, @drafts, @drafts.size) }
-  }
-
-  claim if succeeds { @ledger.all_lead_to(links, result, @outlines[record].id) }
-  claim if succeeds { @adds_no_spare(old self, result) }
-
-  var references = List<Ref>()
-  for done, link in links {
-    // Each draft so far is in `references`, or is held by a field.
-    invariant @is_ready(session) and @extends(old self) and @adds_no_spare(old self, references)
-    invariant every reference in references { is_known(reference, session, @drafts, @drafts.size) }
-    invariant @ledger.all_lead_to(links[..done], references, @outlines[record].id)
-
-    spec before = self
-    spec earlier = references
-    references.push(@follow(session, record, link))
-    proof steps_add_up(old self, before, self, earlier, [references[done]], references)
-  }
-
-  references
-}
-
-// Returns the reference of a shared record, and plans the record if this is its first use.
-fn Plan.share<F, V, R: Copy + Owned>(edit self, session: Session<F, V, R>, name: Str) -> Ref
-    fails Refusal<F> {
-  from session
-
-  proved require @is_ready(session)
-  claim if succeeds { @is_ready(session) and @extends(old self) }
-  claim if succeeds {
-    is_known(result, session, @drafts, @drafts.size) and is_shared_as(name, result, @ledger.origins)
-  }
-
-  claim if succeeds { @adds_no_spare(old self, [result]) }
-
-  if (session.shared_record(name) else @shared_records.get(name)) is some(known) { return known }
-  request = session.shared_requests.get(name) else fail :unknown_shared(name)
-  @enter(Visit { hop: :by_sharing(name) })
-  reference = @add_record(session, request, none, proof_only(:shared(name)))
-  _ = @trail.pop()
-  @shared_records[name] = reference
-  reference
-}
-
-// A rule in the catalog builds the same thing each time that it offers the same fields, so one that
-// leads back to that would never stop. A factory that leads back to itself may well stop, as when a
-// manager has no manager.
-fn Plan.enter(edit self, take visit: Visit<F>) fails Refusal<F> {
-  if @trail.find(visit) is some(start) {
-    fail :association_cycle(@trail[start..].map(it => it.hop))
-  }
-
-  @trail.push(visit)
-}
-
-// An override isn't a hop. It's written inside a request, which can't contain itself.
-fn Plan.enter_association(edit self, record: Int, field: F) fails Refusal<F> {
-  outline = @outlines[record]
-  hop: Hop<F> = match outline.winners[field].source {
-    :defaults => :by_default(outline.factory, field)
-    :from_trait(name) => :by_trait(outline.factory, name, field)
-    :overrides => return
-  }
-
-  // Only a fallback can build less when more is offered, so until one is used, that doesn't matter.
-  @enter(Visit { hop, offered: if @has_fallen_back { outline.winners.keys() } else { [] } })
-}
-
-// Orders a record's fields so that each comes after those that it depends on. The fields that
-// aren't derived come first, as they were declared, which is the order that they draw numbers in.
-fn dependencies_first<F: Key + Copy + Owned, V: Copy + Owned>(
-  factory: Str,
-  winners: Map<F, Winner<F, V>>,
-) -> List<F> fails Refusal<F> {
-  // Each field comes exactly once.
-  claim if succeeds {
-    every field, _ in winners { result.has(field) }
-  }
-
-  claim if succeeds { result.all_distinct(it => it) }
-
-  // There's no such order if a dependency is missing or they form a cycle, so those are refused.
-  claim if succeeds {
-    every field, winner in winners {
-      every dependency in winner.rule.dependencies() { comes_before(result, dependency, field) }
-    }
-  }
-
-  var independent = List<F>(), derived = List<F>(), edges = List<(F, F)>()
-  independent.reserve(winners.size)
-  for field, winner in winners {
-    invariant independent.all_distinct(it => it) and derived.all_distinct(it => it)
-    invariant every seen in independent {
-      not _rest.has(seen) and winners.get(seen) is some(won) and won.rule is not :derived(_, _)
-    }
-
-    invariant every seen in derived {
-      not _rest.has(seen) and winners.get(seen) is some(won) and won.rule is :derived(_, _)
-    }
-
-    invariant every seen, _ in winners {
-      _rest.has(seen) or independent.has(seen) or derived.has(seen)
-    }
-
-    invariant every seen, won in winners {
-      _rest.has(seen) or every dependency in won.rule.dependencies() {
-        winners.get(dependency) is some(needed)
-          and (needed.rule is not :derived(_, _) or edges.has((seen, dependency)))
-      }
-    }
-
-    :derived(_, dependencies) = winner.rule else {
-      independent.push(field)
-      continue
-    }
-
-    derived.push(field)
-    spec earlier_edges = edges
-    for done, dependency in dependencies {
-      invariant every edge in earlier_edges { edges.has(edge) }
-      invariant every seen in dependencies[..done] {
-        winners.get(seen) is some(won)
-          and (won.rule is not :derived(_, _) or edges.has((field, seen)))
-      }
-
-      needed = winners.get(dependency) else fail :missing_dependency(factory, field, dependency)
-      if needed.rule is :derived(_, _) { edges.push((field, dependency)) }
-    }
-  }
-
-  independent + sorted_by_edges(factory, derived, edges)
-}
-
-// Puts each field after those that its edges point to. `graph.dependency_order` does the same, but
-// doesn't claim that no field is lost or repeated.
-fn sorted_by_edges<F: Key + Copy + Owned>(factory: Str, fields: [F], edges: [(F, F)]) -> List<F>
-    fails Refusal<F> {
-  claim if succeeds {
-    every field in fields { result.has(field) }
-  }
-
-  claim if succeeds {
-    every field in result { fields.has(field) }
-  }
-
-  claim if succeeds and fields.all_distinct(it => it) { result.all_distinct(it => it) }
-
-  claim if succeeds {
-    every (field, dependency) in edges { comes_before(result, dependency, field) }
-  }
-
-  if edges.is_empty() { return copy fields }
-  var nodes = Map<F, Int>()
-  for node, field in fields {
-    invariant every seen, at in nodes { 0 <= at < fields.size and fields[at] == seen }
-
-    nodes[field] = node
-  }
-
-  numbered = edges.map(edge => (nodes[edge.0], nodes[edge.1]))
-  needs = graph.Graph.from_edges(fields.size, numbered)
-    else panic("a record has over 2^30 derived fields or dependencies")
-  order = needs.reverse_toposort() catch cycle {
-    fail :derivation_cycle(factory, cycle.nodes.map(node => fields[node]))
-  }
-
-  prove every node in 0..fields.size { order.has(u32(node)) }
-  proof pigeonhole(range_list(0, fields.size), node => u32.wrap(node), order)
-  prove every (from, to) in numbered {
-    needs.has_edge(from, u32.wrap(to)) and order.has(u32.wrap(from))
-  }
-
-  prove every (from, to) in numbered {
-    every later, node in order {
-      if node == from {
-        any at in 0..later { order[at] == u32.wrap(to) }
-      }
-    }
-  }
-
-  prove every (from, to) in numbered { comes_before(order, u32.wrap(to), u32.wrap(from)) }
-  order.map(node => fields[node])
 }
