@@ -9,7 +9,8 @@ import clock
 import graph
 
 part catalogs, counters, definitions, fields, finishing, refusals
-part planning, planning/links, planning/ordering, planning/trail, planning/winners
+part planning, planning/cells, planning/links, planning/ordering
+part planning/trail, planning/waiting, planning/winners
 part specs/references, specs/rules, specs/sessions, specs/values, specs/winners
 part proofs/answers, proofs/batches, proofs/ledgers, proofs/numbers, proofs/plans, proofs/records
 
