@@ -15,7 +15,8 @@ part of factories
 type Plan<F: Key + Copy + Owned, V: Copy + Owned> {
   // What tells this build's references from those of any other.
   stamp: Int,
-  // The records that have been begun and aren't drafts yet, oldest first.
+  // The records that have been begun and aren't drafts yet, oldest first. An `outline_at` is a
+  // position in this list.
   outlines: List<Outline<F, V>> = [],
   // The records whose fields are all settled. Each comes after the records that it points to.
   drafts: List<Draft<F>> = [],
@@ -37,7 +38,7 @@ type Plan<F: Key + Copy + Owned, V: Copy + Owned> {
 // A record whose fields are being settled.
 type Outline<F: Key + Copy + Owned, V: Copy + Owned> {
   factory: Str,
-  // The outline of the record whose fresh association builds it.
+  // The position of the outline whose fresh association builds it.
   parent: Int?,
   // How long the trail was when it was begun.
   depth: Size,
@@ -125,7 +126,7 @@ inline fn Plan.add_record<F, V, R: Copy + Owned>(
   from session, request
 
   proved require @is_ready(session) and identical(session.request_of(origin), some(request))
-  proved require if parent is some(record) { @is_at(record) and origin is :fresh(_) }
+  proved require if parent is some(outline_at) { @is_at(outline_at) and origin is :fresh(_) }
 
   // If this record is a shared one, the caller has yet to note that.
   claim if succeeds {
@@ -170,7 +171,7 @@ fn Plan.begin<F, V, R: Copy + Owned>(
   from session, request
 
   proved require @is_ready(session) and identical(session.request_of(origin), some(request))
-  proved require if parent is some(record) { @is_at(record) and origin is :fresh(_) }
+  proved require if parent is some(outline_at) { @is_at(outline_at) and origin is :fresh(_) }
   claim if succeeds {
     @is_ready(session) and @keeps(old self) and @is_at(@outlines.size - 1)
   }
@@ -237,7 +238,7 @@ fn Plan.end<F, V, R: Copy + Owned>(
   take fields: List<(F, Int)>,
 ) -> Ref {
   proved require @is_ready(session)
-  proved require every wait in @waiting { wait.record < @outlines.size - 1 }
+  proved require every wait in @waiting { wait.outline_at < @outlines.size - 1 }
   proved require @outlines.last() is some(newest) and @ledger.has_fields(newest.id, fields)
   claim @is_sound(session) and @shares_once(session, result.index) and @keeps(old self)
   claim identical(self, Plan { ..old self, outlines: @outlines, ledger: @ledger, drafts: @drafts })

@@ -14,29 +14,30 @@ type Cell<F: Key + Copy + Owned, V: Copy + Owned> =
 fn Plan.run<F, V, R: Copy + Owned>(
   edit self,
   session: Session<F, V, R>,
-  record: Int,
+  outline_at: Int,
   field: F,
   rule: Rule<F, V>,
 ) -> Int fails Refusal<F> {
   from session, rule
 
-  proved require @is_ready(session) and @is_at(record)
+  proved require @is_ready(session) and @is_at(outline_at)
   claim if succeeds { @is_ready(session) and @extends(old self) }
   claim if succeeds {
-    @ledger.is_planned(rule, @outlines[record].id, result, @cells)
+    @ledger.is_planned(rule, @outlines[outline_at].id, result, @cells)
       and is_unused(step_of(rule, @cells[result]), @ledger.tables, @counters, session)
       and @adds_no_spare(old self, @cells[result].references())
   }
 
   depth = @trail.size
-  if rule is :one(_) | :many(_) { @enter_association(record, field) }
+  if rule is :one(_) | :many(_) { @enter_association(outline_at, field) }
   cell: Cell<F, V> = match rule {
     :value(value) => :given(Frozen.of(:value(value)))
     :counter(name) => :counter(name, @draw(session, name))
-    :derived(formula, dependencies) => :derived(formula, @cells_of(session, record, dependencies))
-    :one(link) => :given(Frozen.of(:one(@follow(session, record, link))))
-    :many(links) => :given(Frozen.of(:many(@follow_all(session, record, links))))
-    :inherit(sought, _) => return @inherited_cell(session, record, sought)
+    :derived(formula, dependencies) =>
+      :derived(formula, @cells_of(session, outline_at, dependencies))
+    :one(link) => :given(Frozen.of(:one(@follow(session, outline_at, link))))
+    :many(links) => :given(Frozen.of(:many(@follow_all(session, outline_at, links))))
+    :inherit(sought, _) => return @inherited_cell(session, outline_at, sought)
   }
 
   @trail.truncate(depth)
@@ -74,30 +75,30 @@ fn Plan.add_cell<F, V, R: Copy + Owned>(
 fn Plan.cells_of<F, V, R: Copy + Owned>(
   self,
   session: Session<F, V, R>,
-  record: Int,
+  outline_at: Int,
   fields: [F],
 ) -> List<(F, Int)> {
-  proved require @is_ready(session) and @is_at(record)
-  claim @ledger.tables.get(@outlines[record].id) is some(table)
+  proved require @is_ready(session) and @is_at(outline_at)
+  claim @ledger.tables.get(@outlines[outline_at].id) is some(table)
     and lists(result, fields, table.cells)
 
-  fields.map(field => (field, @outlines[record].settled_cell(field)))
+  fields.map(field => (field, @outlines[outline_at].settled_cell(field)))
 }
 
 // Returns the cell of a settled field of a record's parent.
 fn Plan.inherited_cell<F, V, R: Copy + Owned>(
   self,
   session: Session<F, V, R>,
-  record: Int,
+  outline_at: Int,
   sought: F,
 ) -> Int {
-  proved require @is_ready(session) and @is_at(record)
-  claim @ledger.births.get(@outlines[record].id) is some(birth)
+  proved require @is_ready(session) and @is_at(outline_at)
+  claim @ledger.births.get(@outlines[outline_at].id) is some(birth)
     and birth.parent is some(id)
     and @ledger.cell_of(id, sought) == some(result)
     and 0 <= result < @cells.size
 
-  parent = @outlines[record].inherits_from()
+  parent = @outlines[outline_at].inherits_from()
   cell = @outlines[parent].settled_cell(sought)
   proof cell_exists(@ledger, @outlines[parent].id, sought, cell, @cells)
   cell

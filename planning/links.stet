@@ -6,19 +6,19 @@ part of factories
 fn Plan.follow<F, V, R: Copy + Owned>(
   edit self,
   session: Session<F, V, R>,
-  record: Int,
+  outline_at: Int,
   link: Link<F, V>,
 ) -> Ref fails Refusal<F> {
   from session, link
 
-  proved require @is_ready(session) and @is_at(record)
+  proved require @is_ready(session) and @is_at(outline_at)
   claim if succeeds { @is_ready(session) and @extends(old self) }
   claim if succeeds { is_known(result, session, @drafts, @drafts.size) }
-  claim if succeeds { @ledger.leads_to(link, result, @outlines[record].id) }
+  claim if succeeds { @ledger.leads_to(link, result, @outlines[outline_at].id) }
   claim if succeeds { @adds_no_spare(old self, [result]) }
 
   match link {
-    :fresh(request) => @add_record(session, request, record, proof_only(link))
+    :fresh(request) => @add_record(session, request, outline_at, proof_only(link))
     :shared(name) => @share(session, name)
     :existing(known) => if session.has(known) { known } else { fail :dangling_reference(known) }
   }
@@ -27,18 +27,18 @@ fn Plan.follow<F, V, R: Copy + Owned>(
 fn Plan.follow_all<F, V, R: Copy + Owned>(
   edit self,
   session: Session<F, V, R>,
-  record: Int,
+  outline_at: Int,
   links: [Link<F, V>],
 ) -> List<Ref> fails Refusal<F> {
   from session, links
 
-  proved require @is_ready(session) and @is_at(record)
+  proved require @is_ready(session) and @is_at(outline_at)
   claim if succeeds { @is_ready(session) and @extends(old self) }
   claim if succeeds {
     every reference in result { is_known(reference, session, @drafts, @drafts.size) }
   }
 
-  claim if succeeds { @ledger.all_lead_to(links, result, @outlines[record].id) }
+  claim if succeeds { @ledger.all_lead_to(links, result, @outlines[outline_at].id) }
   claim if succeeds { @adds_no_spare(old self, result) }
 
   var references = List<Ref>()
@@ -46,11 +46,11 @@ fn Plan.follow_all<F, V, R: Copy + Owned>(
     // Each draft so far is in `references`, or is held by a field.
     invariant @is_ready(session) and @extends(old self) and @adds_no_spare(old self, references)
     invariant every reference in references { is_known(reference, session, @drafts, @drafts.size) }
-    invariant @ledger.all_lead_to(links[..done], references, @outlines[record].id)
+    invariant @ledger.all_lead_to(links[..done], references, @outlines[outline_at].id)
 
     spec before = self
     spec earlier = references
-    references.push(@follow(session, record, link))
+    references.push(@follow(session, outline_at, link))
     proof steps_add_up(old self, before, self, earlier, [references[done]], references)
   }
 

@@ -17,8 +17,8 @@ fn Plan.enter(edit self, take visit: Visit<F>) fails Refusal<F> {
 }
 
 // An override isn't a hop. It's written inside a request, which can't contain itself.
-fn Plan.enter_association(edit self, record: Int, field: F) fails Refusal<F> {
-  outline = @outlines[record]
+fn Plan.enter_association(edit self, outline_at: Int, field: F) fails Refusal<F> {
+  outline = @outlines[outline_at]
   hop: Hop<F> = match outline.winners[field].source {
     :defaults => :by_default(outline.factory, field)
     :from_trait(name) => :by_trait(outline.factory, name, field)

@@ -93,7 +93,7 @@ spec fn are_waiting<F: Key + Copy + Owned, V: Copy + Owned>(
   opaque
 
   every position, wait in waiting {
-    outlines.get(wait.record) is some(outline) and outline.is_waiting(wait, position)
+    outlines.get(wait.outline_at) is some(outline) and outline.is_waiting(wait, position)
   }
 }
 
@@ -112,12 +112,12 @@ spec fn Plan.are_near(self, one: Int, another: Int) -> Bool {
 }
 
 // Whether the waiting fields are the earlier ones, this one, and then those of records near it.
-spec fn Plan.waits_for(self, record: Int, field: F, earlier: [Wait<F, V>]) -> Bool {
+spec fn Plan.waits_for(self, outline_at: Int, field: F, earlier: [Wait<F, V>]) -> Bool {
   earlier.is_prefix_of(@waiting)
     and @waiting.get(earlier.size) is some(first)
-    and first.record == record
+    and first.outline_at == outline_at
     and first.field == field
-    and every at in earlier.size..@waiting.size { @are_near(@waiting[at].record, record) }
+    and every at in earlier.size..@waiting.size { @are_near(@waiting[at].outline_at, outline_at) }
 }
 
 // Whether `whole` is `trail`, and then `aside` in reverse.
@@ -132,8 +132,8 @@ spec fn is_split<F: Key + Copy + Owned>(
 }
 
 // Whether a field of this record may be settled now. No shared record has been begun since it was.
-spec fn Plan.is_at(self, record: Int) -> Bool {
-  outline = @outlines.get(record) else return false
+spec fn Plan.is_at(self, outline_at: Int) -> Bool {
+  outline = @outlines.get(outline_at) else return false
   outline.floor <= @trail.size
     and every at in outline.floor..@trail.size { @trail[at].hop is not :by_sharing(_) }
 }
@@ -206,7 +206,7 @@ spec fn Plan.adds_no_spare(self, earlier: Plan<F, V>, roots: [Ref]) -> Bool {
   }
 }
 
-spec fn Plan.id_of(self, record: Int?) -> Int? { (try @outlines.get(try record)).id }
+spec fn Plan.id_of(self, outline_at: Int?) -> Int? { (try @outlines.get(try outline_at)).id }
 
 proof fn steps_add_up<F: Key + Copy + Owned, V: Copy + Owned>(
   first: Plan<F, V>,
@@ -309,7 +309,7 @@ proof fn one_more_field<F: Key + Copy + Owned, V: Copy + Owned, R: Copy + Owned>
 
 proof fn outline_keeps_up<F: Key + Copy + Owned, V: Copy + Owned, R: Copy + Owned>(
   ledger: Ledger<F, V>,
-  record: Int,
+  outline_at: Int,
   field: F,
   cell: Int,
   step: Step<F>?,
@@ -318,16 +318,20 @@ proof fn outline_keeps_up<F: Key + Copy + Owned, V: Copy + Owned, R: Copy + Owne
   session: Session<F, V, R>,
 ) {
   require ledger.lists_outlines(before, session), ledger.tables.size == ledger.births.size
-  require 0 <= record < before.size == after.size,
-    identical(after, before.with_item_at(record, after[record]))
-  require identical(after[record], Outline { ..before[record], winners: after[record].winners })
+  require 0 <= outline_at < before.size == after.size,
+    identical(after, before.with_item_at(outline_at, after[outline_at]))
+  require identical(after[outline_at], Outline {
+    ..before[outline_at],
+    winners: after[outline_at].winners,
+  })
+
   require every other: F {
-    identical(rule_in(after[record].winners, other), rule_in(before[record].winners, other))
-      and after[record].cell_of(other)
-        == if other == field { some(cell) } else { before[record].cell_of(other) }
+    identical(rule_in(after[outline_at].winners, other), rule_in(before[outline_at].winners, other))
+      and after[outline_at].cell_of(other)
+        == if other == field { some(cell) } else { before[outline_at].cell_of(other) }
   }
 
-  claim ledger.with_field(before[record].id, field, cell, step).lists_outlines(after, session)
+  claim ledger.with_field(before[outline_at].id, field, cell, step).lists_outlines(after, session)
 
-  prove every at, outline in before { at == record or outline.id != before[record].id }
+  prove every at, outline in before { at == outline_at or outline.id != before[outline_at].id }
 }
