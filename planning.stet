@@ -22,10 +22,7 @@ type Plan<F: Key + Copy + Owned, V: Copy + Owned> {
   drafts: List<Draft<F>> = [],
   // What the settled fields will hold. A formula's cell comes after those of its dependencies.
   cells: List<Cell<F, V>> = [],
-  // The catalog's associations that led to the record that's being planned, outermost first.
-  trail: List<Visit<F>> = [],
-  // Whether any record of the latest request has used a fallback.
-  has_fallen_back: Bool = false,
+  trail: Trail<F> = Trail {},
   // The fields that are being settled. Each waits for the next.
   waiting: List<Wait<F, V>> = [],
   // The last number drawn from each counter that this build uses.
@@ -40,7 +37,7 @@ type Outline<F: Key + Copy + Owned, V: Copy + Owned> {
   factory: Str,
   // The position of the outline whose fresh association builds it.
   parent: Int?,
-  // How long the trail was when it was begun.
+  // How deep the trail was when it was begun.
   depth: Size,
   // An inherit has given way to its fallback here, unless the parent has the field.
   winners: Map<F, Winner<F, V>>,
@@ -81,7 +78,7 @@ fn Plan.add_request<F, V, R: Copy + Owned>(
 
   claim if session.lacks_a_trait(request) { fails :unknown_trait(_, _) }
 
-  @has_fallen_back = false
+  @trail.start_request()
   @add_record(session, request, none, proof_only(:fresh(request)))
 }
 
@@ -177,12 +174,8 @@ fn Plan.begin<F, V, R: Copy + Owned>(
   }
 
   claim if succeeds {
-    identical(self, Plan {
-      ..old self,
-      outlines: @outlines,
-      ledger: @ledger,
-      has_fallen_back: @has_fallen_back,
-    })
+    identical(self, Plan { ..old self, outlines: @outlines, ledger: @ledger, trail: @trail })
+      and identical(@trail.visits, (old self).trail.visits)
       and @outlines.last() is some(outline)
       and identical(@outlines, (old self).outlines + [outline])
       and outline.id == (old self).ledger.births.size == @ledger.births.size - 1
@@ -204,7 +197,7 @@ fn Plan.begin<F, V, R: Copy + Owned>(
   }
 
   spec offered = fields_in(inheritable)
-  if fall_back(factory.name, edit winners, inheritable) { @has_fallen_back = true }
+  if fall_back(factory.name, edit winners, inheritable) { @trail.note_fallback() }
 
   order = dependencies_first(factory.name, winners)
   spec birth = Birth { origin, parent: @id_of(parent), winners }
@@ -212,10 +205,10 @@ fn Plan.begin<F, V, R: Copy + Owned>(
   @outlines.push(Outline {
     factory: request.factory,
     parent,
-    depth: @trail.size,
+    depth: @trail.depth(),
     winners,
     id: proof_only(@drafts.size + @outlines.size),
-    floor: proof_only(if parent is some(at) { @outlines[at].floor } else { @trail.size }),
+    floor: proof_only(if parent is some(at) { @outlines[at].floor } else { @trail.depth() }),
   })
 
   @ledger = proof_only(@ledger.with_birth(birth))

@@ -28,8 +28,8 @@ fn Plan.run<F, V, R: Copy + Owned>(
       and @adds_no_spare(old self, @cells[result].references())
   }
 
-  depth = @trail.size
-  if rule is :one(_) | :many(_) { @enter_association(outline_at, field) }
+  depth = @trail.depth()
+  if rule is :one(_) | :many(_) { @trail.enter_association(@outlines[outline_at], field) }
   cell: Cell<F, V> = match rule {
     :value(value) => :given(Frozen.of(:value(value)))
     :counter(name) => :counter(name, @draw(session, name))
@@ -40,7 +40,7 @@ fn Plan.run<F, V, R: Copy + Owned>(
     :inherit(sought, _) => return @inherited_cell(session, outline_at, sought)
   }
 
-  @trail.truncate(depth)
+  @trail.leave_to(depth)
   @add_cell(session, cell)
 }
 

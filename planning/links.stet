@@ -72,9 +72,10 @@ fn Plan.share<F, V, R: Copy + Owned>(edit self, session: Session<F, V, R>, name:
 
   if (session.shared_record(name) else @shared_records.get(name)) is some(known) { return known }
   request = session.shared_requests.get(name) else fail :unknown_shared(name)
-  @enter(Visit { hop: :by_sharing(name) })
+  depth = @trail.depth()
+  @trail.enter_shared(name)
   reference = @add_record(session, request, none, proof_only(:shared(name)))
-  _ = @trail.pop()
+  @trail.leave_to(depth)
   @shared_records[name] = reference
   reference
 }

@@ -70,31 +70,29 @@ fn Plan.settle<F, V, R: Copy + Owned>(
   start = @waiting.size
   if @wait_for(session, outline_at, field) is some(cell) { return cell }
 
-  spec whole = @trail
-  depth = @trail.size
-  var aside = List<Visit<F>>()
+  var bookmark = @trail.bookmark()
   loop {
     invariant @is_ready(session) and @grows_from(old self) and @adds_no_spare(old self, [])
     invariant @waits_for(outline_at, field, (old self).waiting)
-    invariant @is_at(outline_at) and is_split(whole, @trail, aside)
+    invariant @is_at(outline_at) and @trail.leads_to(bookmark)
+    invariant identical(bookmark.visits, (old self).trail.visits)
 
     if @next_need(session) is some((owner, needed)) {
       _ = @wait_for(session, owner, needed)
       continue
     }
 
-    // What a parent builds isn't below the child that waits for it, so it may use the hop that led
-    // to the child.
+    // The field may be an ancestor's, whose associations start from its own place on the trail.
     last = @waiting[@waiting.size - 1]
     if last.rule is :one(_) | :many(_) {
-      @move_trail(session, edit aside, @outlines[last.outline_at].depth, proof_only(whole))
+      @trail.move_to(@outlines[last.outline_at].depth, edit bookmark)
     }
 
     spec before = self
     cell = @settle_last(session)
     proof steps_add_up(old self, before, self, [], [], [])
     if @waiting.size == start {
-      if not aside.is_empty() { @move_trail(session, edit aside, depth, proof_only(whole)) }
+      @trail.return_to(edit bookmark)
       return cell
     }
   }
@@ -171,7 +169,7 @@ inline fn Plan.settle_last<F, V, R: Copy + Owned>(edit self, session: Session<F,
   claim if succeeds { @is_ready(session) and @grows_from(old self) }
   claim if succeeds { @adds_no_spare(old self, []) }
   claim if succeeds {
-    identical(@trail, (old self).trail)
+    identical(@trail.visits, (old self).trail.visits)
       and (old self).waiting.last() is some(last)
       and identical(@waiting + [last], (old self).waiting)
       and @ledger.cell_of(@outlines[last.outline_at].id, last.field) == some(result)

@@ -120,28 +120,27 @@ spec fn Plan.waits_for(self, outline_at: Int, field: F, earlier: [Wait<F, V>]) -
     and every at in earlier.size..@waiting.size { @are_near(@waiting[at].outline_at, outline_at) }
 }
 
-// Whether `whole` is `trail`, and then `aside` in reverse.
-spec fn is_split<F: Key + Copy + Owned>(
-  whole: [Visit<F>],
-  trail: [Visit<F>],
-  aside: [Visit<F>],
-) -> Bool {
-  trail.size + aside.size == whole.size
-    and trail.is_prefix_of(whole)
-    and every at, visit in aside { identical(visit, whole[whole.size - 1 - at]) }
+// Whether a bookmark's visits are those of the trail, and then those that are aside.
+spec fn Trail.leads_to(self, bookmark: Bookmark<F>) -> Bool {
+  @visits.size + bookmark.aside.size == bookmark.visits.size == bookmark.depth
+    and @visits.is_prefix_of(bookmark.visits)
+    and every at, visit in bookmark.aside {
+      identical(visit, bookmark.visits[bookmark.visits.size - 1 - at])
+    }
 }
 
 // Whether a field of this record may be settled now. No shared record has been begun since it was.
 spec fn Plan.is_at(self, outline_at: Int) -> Bool {
   outline = @outlines.get(outline_at) else return false
-  outline.floor <= @trail.size
-    and every at in outline.floor..@trail.size { @trail[at].hop is not :by_sharing(_) }
+  outline.floor <= @trail.visits.size and every at in outline.floor..@trail.visits.size {
+    @trail.visits[at].hop is not :by_sharing(_)
+  }
 }
 
 // Whether each shared record before `end` has been noted as the one of its name, and none that's
 // still being planned has.
 spec fn Plan.shares_once<F, V, R: Copy + Owned>(self, session: Session<F, V, R>, end: Int) -> Bool {
-  (every visit in @trail {
+  (every visit in @trail.visits {
     if visit.hop is :by_sharing(name) { visit.offered.is_empty() and not @shared_records.has(name) }
   }) and are_noted(@shared_records, @ledger.origins, @drafts, session, end)
 }
@@ -187,7 +186,9 @@ spec fn Plan.grows_from(self, earlier: Plan<F, V>) -> Bool {
 
 // Whether a plan is also back at the same field.
 spec fn Plan.extends(self, earlier: Plan<F, V>) -> Bool {
-  @grows_from(earlier) and identical(@trail, earlier.trail) and identical(@waiting, earlier.waiting)
+  @grows_from(earlier)
+    and identical(@trail.visits, earlier.trail.visits)
+    and identical(@waiting, earlier.waiting)
 }
 
 spec fn have_same_places<F: Key + Copy + Owned, V: Copy + Owned>(
