@@ -187,7 +187,7 @@ pub fn Session.build<F, V, R, E>(
   // An override of any kind wins, even inside an association's request. After it come the traits,
   // and then the defaults. An inherited field holds what the finished parent does.
   claim if succeeds {
-    @answers(request, result) and @follows_rules_from(old @size())
+    @fulfills(request, result) and @follows_rules_from(old @size())
   }
 
   // A child never disagrees with its parent. This doesn't use `in_effect`, so it also checks that.
@@ -230,7 +230,7 @@ pub fn Session.build<F, V, R, E>(
   prove additions.suit(self) and additions.ledger.start == start
   @add(additions, derive, assemble)
   proof {
-    request_is_answered(self, additions, request, reference)
+    request_is_fulfilled(self, additions, request, reference)
     overrides_follow(self, request, reference.index, start)
   }
 
@@ -248,7 +248,7 @@ pub fn Session.build_batch<F, V, R, E>(
   claim if fails { identical(self, old self) }
 
   // There's one result for each request, in order.
-  claim if succeeds { @answers_all(requests, result, old @size()) }
+  claim if succeeds { @fulfills_all(requests, result, old @size()) }
 
   // The rest is what `build` claims.
   claim @continues(old self)
@@ -278,7 +278,7 @@ pub fn Session.build_batch<F, V, R, E>(
     start = reference.index + 1
   }
 
-  proof batch_is_answered(self, additions, requests, references, built)
+  proof batch_is_fulfilled(self, additions, requests, references, built)
   built
 }
 
@@ -294,7 +294,7 @@ pub fn build_all<F: Key + Copy + Owned, V: Copy + Owned, R: Copy + Owned, E>(
   spec start = (old session).size()
 
   // There's one result for each request, in order.
-  claim if succeeds { result.session.answers_all(requests, result.built, start) }
+  claim if succeeds { result.session.fulfills_all(requests, result.built, start) }
 
   // The rest is what `build` claims.
   claim if succeeds { result.session.continues(old session) }
@@ -314,7 +314,7 @@ pub fn build_all<F: Key + Copy + Owned, V: Copy + Owned, R: Copy + Owned, E>(
     spec before = updated
     next = updated.build(request, derive, assemble)
     proof {
-      answers_add_up(before, updated, requests[..done], request, built, next, start)
+      results_add_up(before, updated, requests[..done], request, built, next, start)
       rules_add_up(before, updated, start)
     }
 

@@ -70,7 +70,7 @@ fn Plan.add_request<F, V, R: Copy + Owned>(
   claim if succeeds { @is_ready(session) and @extends(old self) }
   claim if succeeds { @adds_no_spare(old self, [result]) }
   claim if succeeds {
-    @ledger.answers(request, result, @drafts)
+    @ledger.fulfills(request, result, @drafts)
       and result.index == session.size() + @drafts.size - 1
       and @drafts.size > (old self).drafts.size
       and result.factory == request.factory
@@ -92,14 +92,14 @@ fn Plan.add_requests<F, V, R: Copy + Owned>(
   proved require @is_ready(session)
   claim if succeeds { @is_ready(session) and @extends(old self) }
   claim if succeeds { @adds_no_spare(old self, result) }
-  claim if succeeds { @ledger.answers_all(requests, result, @drafts) }
+  claim if succeeds { @ledger.fulfills_all(requests, result, @drafts) }
   claim if any request in requests { session.lacks_a_trait(request) } { fails }
 
   var references = List<Ref>()
   for done, request in requests {
     // Each draft so far is in `references`, or is held by a field.
     invariant @is_ready(session) and @extends(old self) and @adds_no_spare(old self, references)
-    invariant @ledger.answers_all(requests[..done], references, @drafts)
+    invariant @ledger.fulfills_all(requests[..done], references, @drafts)
 
     spec before = self
     spec earlier = references

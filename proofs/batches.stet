@@ -1,9 +1,9 @@
-// Why the results of a build or a batch answer its requests.
+// Why the results of a build or a batch fulfill its requests.
 
 part of factories
 
-// This is `Session.answers`, for a draft.
-spec fn Ledger.answers(self, request: Request<F, V>, reference: Ref, drafts: [Draft<F>]) -> Bool {
+// This is `Session.fulfills`, for a draft.
+spec fn Ledger.fulfills(self, request: Request<F, V>, reference: Ref, drafts: [Draft<F>]) -> Bool {
   draft = drafts.get(reference.index - @start) else return false
   draft.reference == reference
     and @births.get(draft.id) is some(birth)
@@ -12,18 +12,18 @@ spec fn Ledger.answers(self, request: Request<F, V>, reference: Ref, drafts: [Dr
     and identical(asked, request)
 }
 
-spec fn Ledger.answers_all(
+spec fn Ledger.fulfills_all(
   self,
   requests: [Request<F, V>],
   references: [Ref],
   drafts: [Draft<F>],
 ) -> Bool {
   references.size == requests.size
-    and (every at, request in requests { @answers(request, references[at], drafts) })
+    and (every at, request in requests { @fulfills(request, references[at], drafts) })
     and every at in 1..references.size { references[at - 1].index < references[at].index }
 }
 
-proof fn request_is_answered<F: Key + Copy + Owned, V: Copy + Owned, R: Copy + Owned>(
+proof fn request_is_fulfilled<F: Key + Copy + Owned, V: Copy + Owned, R: Copy + Owned>(
   session: Session<F, V, R>,
   additions: Additions<F, V>,
   request: Request<F, V>,
@@ -32,7 +32,7 @@ proof fn request_is_answered<F: Key + Copy + Owned, V: Copy + Owned, R: Copy + O
   spec ledger = additions.ledger
 
   require session.ends_with(additions), additions.has_no_spare([reference])
-  require ledger.answers(request, reference, additions.drafts)
+  require ledger.fulfills(request, reference, additions.drafts)
 
   claim session.entries.get(reference.index) is some(entry)
     and entry.reference == reference
@@ -51,7 +51,7 @@ spec fn Session.holds_all(self, references: [Ref], built: [Built<R>]) -> Bool {
   }
 }
 
-proof fn batch_is_answered<F: Key + Copy + Owned, V: Copy + Owned, R: Copy + Owned>(
+proof fn batch_is_fulfilled<F: Key + Copy + Owned, V: Copy + Owned, R: Copy + Owned>(
   session: Session<F, V, R>,
   additions: Additions<F, V>,
   requests: [Request<F, V>],
@@ -61,15 +61,15 @@ proof fn batch_is_answered<F: Key + Copy + Owned, V: Copy + Owned, R: Copy + Own
   spec ledger = additions.ledger
 
   require session.ends_with(additions), session.holds_all(references, built)
-  require ledger.answers_all(requests, references, additions.drafts)
+  require ledger.fulfills_all(requests, references, additions.drafts)
   require additions.has_no_spare(references)
 
-  claim session.answers_all(requests, built, ledger.start)
+  claim session.fulfills_all(requests, built, ledger.start)
   claim session.has_no_spare_from(ledger.start, built)
 }
 
 // What holds of a batch so far, and of its next build, holds of the two together.
-proof fn answers_add_up<F: Key + Copy + Owned, V: Copy + Owned, R: Copy + Owned>(
+proof fn results_add_up<F: Key + Copy + Owned, V: Copy + Owned, R: Copy + Owned>(
   before: Session<F, V, R>,
   after: Session<F, V, R>,
   requests: [Request<F, V>],
@@ -79,8 +79,8 @@ proof fn answers_add_up<F: Key + Copy + Owned, V: Copy + Owned, R: Copy + Owned>
   start: Int,
 ) {
   require after.continues(before), start <= before.entries.size <= next.reference.index
-  require before.answers_all(requests, built, start), after.answers(request, next)
-  claim after.answers_all(requests + [request], built + [next], start)
+  require before.fulfills_all(requests, built, start), after.fulfills(request, next)
+  claim after.fulfills_all(requests + [request], built + [next], start)
 }
 
 proof fn rules_add_up<F: Key + Copy + Owned, V: Copy + Owned, R: Copy + Owned>(

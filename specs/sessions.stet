@@ -23,7 +23,7 @@ spec fn Session.continues(self, earlier: Session<F, V, R>) -> Bool {
 }
 
 // Whether a result is a record of this session that was built for a request, with no parent.
-spec fn Session.answers(self, request: Request<F, V>, built: Built<R>) -> Bool {
+spec fn Session.fulfills(self, request: Request<F, V>, built: Built<R>) -> Bool {
   @has(built.reference)
     and identical(@entries[built.reference.index].record, built.record)
     and @entries[built.reference.index].parent is none
@@ -31,7 +31,7 @@ spec fn Session.answers(self, request: Request<F, V>, built: Built<R>) -> Bool {
     and identical(asked, request)
 }
 
-spec fn Session.answers_all(
+spec fn Session.fulfills_all(
   self,
   requests: [Request<F, V>],
   built: [Built<R>],
@@ -41,7 +41,7 @@ spec fn Session.answers_all(
 
   built.size == requests.size
     and (every at, request in requests {
-      @answers(request, built[at]) and built[at].reference.index >= start
+      @fulfills(request, built[at]) and built[at].reference.index >= start
     })
     and every at in 1..built.size { built[at - 1].reference.index < built[at].reference.index }
 }
