@@ -11,7 +11,7 @@ import graph
 part catalogs, counters, definitions, fields, finishing, refusals
 part planning, planning/cells, planning/links, planning/ordering
 part planning/trail, planning/waiting, planning/winners
-part specs/references, specs/rules, specs/sessions, specs/values, specs/winners
+part specs/counters, specs/references, specs/rules, specs/sessions, specs/values, specs/winners
 part proofs/answers, proofs/batches, proofs/ledgers, proofs/numbers, proofs/plans, proofs/records
 
 // The records that have been built so far, and the catalog that they're built from.
