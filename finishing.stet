@@ -56,7 +56,7 @@ fn Session.add<F, V, R, E>(
 
     spec before = @entries
     spec known = answers
-    proof steps_are_asked(ledger, old self, drafts, cells, done)
+    proof steps_are_asked(additions, old self, done)
     entry = finish(draft, cells, edit answers, @entries, ledger, derive, assemble) catch problem {
       @entries.truncate(start)
       fail problem
@@ -66,17 +66,7 @@ fn Session.add<F, V, R, E>(
     proof {
       answers_stay_right(answers, cells, derive, before, @entries)
       one_more_was_made(before, @entries, start, derive, assemble)
-      one_more_is_complete(
-        before,
-        @entries[start + done],
-        start,
-        drafts,
-        done,
-        cells,
-        known,
-        answers,
-        ledger,
-      )
+      one_more_is_complete(additions, before, @entries[start + done], start, done, known, answers)
     }
   }
 
@@ -85,10 +75,10 @@ fn Session.add<F, V, R, E>(
   put_all(edit @shared_records, shared_records)
   @origins = proof_only(ledger.origins)
   proof {
-    references_are_kept(ledger, old self, drafts, cells, answers, @entries)
-    no_spare_is_stored(ledger, old self, drafts, cells, answers, @entries)
-    numbers_stay_unique(ledger, old self, drafts, cells, answers, @entries, counters, @counters)
-    rules_are_kept(ledger, old self, drafts, cells, answers, self)
+    references_are_kept(additions, old self, answers, @entries)
+    no_spare_is_stored(additions, old self, answers, @entries)
+    numbers_stay_unique(additions, old self, answers, @entries, @counters)
+    rules_are_kept(additions, old self, answers, self)
     children_agree(self, start)
   }
 }

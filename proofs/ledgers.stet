@@ -68,7 +68,10 @@ spec fn Ledger.steps_of(self, id: Int) -> SpecMap<F, Step<F>> {
 spec fn Ledger.parent_of(self, id: Int) -> Int? {
   parent = try (try @births.get(id)).parent
   at = try @positions.get(parent)
-  if 0 <= at <= 1 << 56 { @start + at } else { none }
+
+  // The ledger's numbers have no limit, but an entry keeps this in an Int. The bound shows that it
+  // fits, and leaves out no draft, since no list is longer.
+  if 0 <= at <= Size.largest() { @start + at } else { none }
 }
 
 // Whether a ledger has kept all that an earlier one had.

@@ -68,26 +68,26 @@ proof fn one_more_step<F: Key + Copy + Owned, V: Copy + Owned, R: Copy + Owned>(
 }
 
 proof fn numbers_stay_unique<F: Key + Copy + Owned, V: Copy + Owned, R: Copy + Owned>(
-  ledger: Ledger<F, V>,
+  additions: Additions<F, V>,
   before: Session<F, V, R>,
-  drafts: [Draft<F>],
-  cells: [Cell<F, V>],
   answers: [Stored<V>?],
   entries: [Entry<F, V, R>],
-  drawn: Map<Text, Int>,
   counters: Map<Text, Int>,
 ) {
-  require ledger.became(entries, before, drafts, cells, answers)
-  require numbers_are_new(ledger.tables, drawn, before)
+  spec ledger = additions.ledger
+
+  require additions.became(entries, before, answers)
+  require numbers_are_new(ledger.tables, additions.counters, before)
   require every name: Text {
-    (counters.get(name) else 0) == last_number(drawn, before, name)
+    (counters.get(name) else 0) == last_number(additions.counters, before, name)
   }
 
   claim numbers_are_unique(entries, counters, before.settings)
 
   prove every position in ledger.start..entries.size {
-    ledger.tables.get(drafts[position - ledger.start].id) is some(table)
+    ledger.tables.get(additions.drafts[position - ledger.start].id) is some(table)
       and identical(entries[position].steps, table.steps)
-      and ledger.positions.get(drafts[position - ledger.start].id) == some(position - ledger.start)
+      and ledger.positions.get(additions.drafts[position - ledger.start].id)
+        == some(position - ledger.start)
   }
 }

@@ -60,30 +60,30 @@ spec fn all_complete<F: Key + Copy + Owned, V: Copy + Owned, R: Copy + Owned>(
 }
 
 // Whether `entries` is a session's records, and then those of a sound plan that has ended.
-spec fn Ledger.became<F, V, R: Copy + Owned>(
+spec fn Additions.became<F, V, R: Copy + Owned>(
   self,
   entries: [Entry<F, V, R>],
   before: Session<F, V, R>,
-  drafts: [Draft<F>],
-  cells: [Cell<F, V>],
   answers: [Stored<V>?],
 ) -> Bool {
-  @is_sound(before, drafts, cells)
-    and (every id, _ in @births { @positions.has(id) })
-    and drafts.size <= 1 << 56
+  @ledger.is_sound(before, @drafts, @cells)
+    and (every id, _ in @ledger.births { @ledger.positions.has(id) })
     and are_values(answers)
     and before.entries.is_prefix_of(entries)
-    and all_complete(entries, before.entries.size, drafts, cells, answers, self)
+    and all_complete(entries, before.entries.size, @drafts, @cells, answers, @ledger)
 }
 
 proof fn steps_are_asked<F: Key + Copy + Owned, V: Copy + Owned, R: Copy + Owned>(
-  ledger: Ledger<F, V>,
+  additions: Additions<F, V>,
   before: Session<F, V, R>,
-  drafts: [Draft<F>],
-  cells: [Cell<F, V>],
   at: Int,
 ) {
+  spec ledger = additions.ledger
+  spec drafts = additions.drafts
+  spec cells = additions.cells
+
   require ledger.is_sound(before, drafts, cells), 0 <= at < drafts.size
+
   claim drafts[at].asks_for(ledger.steps_of(drafts[at].id), cells)
 
   spec table = ledger.tables[drafts[at].id]
@@ -91,13 +91,15 @@ proof fn steps_are_asked<F: Key + Copy + Owned, V: Copy + Owned, R: Copy + Owned
 }
 
 proof fn draft_is_listed<F: Key + Copy + Owned, V: Copy + Owned, R: Copy + Owned>(
-  ledger: Ledger<F, V>,
+  additions: Additions<F, V>,
   before: Session<F, V, R>,
-  drafts: [Draft<F>],
-  cells: [Cell<F, V>],
   at: Int,
 ) {
-  require ledger.is_sound(before, drafts, cells), 0 <= at < drafts.size
+  spec ledger = additions.ledger
+  spec drafts = additions.drafts
+
+  require ledger.is_sound(before, drafts, additions.cells), 0 <= at < drafts.size
+
   claim 0 <= drafts[at].id < ledger.tables.size == ledger.births.size
   claim is_listed(ledger.tables[drafts[at].id].cells, drafts[at].fields)
   claim every field: F {
@@ -106,85 +108,95 @@ proof fn draft_is_listed<F: Key + Copy + Owned, V: Copy + Owned, R: Copy + Owned
 }
 
 proof fn one_more_is_complete<F: Key + Copy + Owned, V: Copy + Owned, R: Copy + Owned>(
+  additions: Additions<F, V>,
   entries: [Entry<F, V, R>],
   entry: Entry<F, V, R>,
   start: Int,
-  drafts: [Draft<F>],
   done: Int,
-  cells: [Cell<F, V>],
   before: [Stored<V>?],
   after: [Stored<V>?],
-  ledger: Ledger<F, V>,
 ) {
+  spec ledger = additions.ledger
+  spec drafts = additions.drafts
+  spec cells = additions.cells
+
   require 0 <= done < drafts.size, keeps_answers(before, after)
   require all_complete(entries, start, drafts[..done], cells, before, ledger)
   require entry.completes(drafts[done], cells, after, ledger)
+
   claim all_complete(entries + [entry], start, drafts[..done + 1], cells, after, ledger)
 }
 
 // Each record that was begun is an entry, which holds the cells of its table.
 proof fn entry_matches<F: Key + Copy + Owned, V: Copy + Owned, R: Copy + Owned>(
-  ledger: Ledger<F, V>,
+  additions: Additions<F, V>,
   before: Session<F, V, R>,
-  drafts: [Draft<F>],
-  cells: [Cell<F, V>],
   answers: [Stored<V>?],
   entries: [Entry<F, V, R>],
   id: Int,
 ) {
-  require ledger.became(entries, before, drafts, cells, answers), 0 <= id < ledger.births.size
+  spec ledger = additions.ledger
+  spec drafts = additions.drafts
+
+  require additions.became(entries, before, answers), 0 <= id < ledger.births.size
+
   claim ledger.positions.get(id) is some(at)
     and 0 <= at < drafts.size
     and drafts[at].id == id
     and ledger.start == before.entries.size
     and ledger.tables.size == ledger.births.size
-    and fills(entries[ledger.start + at].contents, ledger.tables[id].cells, cells, answers)
+    and fills(
+      entries[ledger.start + at].contents,
+      ledger.tables[id].cells,
+      additions.cells,
+      answers,
+    )
     and every field: F {
       ledger.tables[id].cells.has(field) == ledger.births[id].winners.has(field)
     }
 
   if ledger.positions.get(id) is some(at) {
-    draft_is_listed(ledger, before, drafts, cells, at)
+    draft_is_listed(additions, before, at)
     contents_match(
       entries[ledger.start + at].contents,
       drafts[at].fields,
       ledger.tables[id].cells,
-      cells,
+      additions.cells,
       answers,
     )
   }
 }
 
 proof fn references_are_kept<F: Key + Copy + Owned, V: Copy + Owned, R: Copy + Owned>(
-  ledger: Ledger<F, V>,
+  additions: Additions<F, V>,
   before: Session<F, V, R>,
-  drafts: [Draft<F>],
-  cells: [Cell<F, V>],
   answers: [Stored<V>?],
   entries: [Entry<F, V, R>],
 ) {
-  require ledger.became(entries, before, drafts, cells, answers)
+  require additions.became(entries, before, answers)
   claim all_point_back(entries)
 
-  prove every at in 0..drafts.size {
+  prove every at in 0..additions.drafts.size {
     every _, content in entries[before.entries.size + at].contents {
-      every reference in content.references() { is_known(reference, before, drafts, at) }
+      every reference in content.references() { is_known(reference, before, additions.drafts, at) }
     }
   } by {
-    contents_resolve(entries[before.entries.size + at].contents, before, drafts, cells, answers, at)
+    contents_resolve(additions, entries[before.entries.size + at].contents, before, answers, at)
   }
 }
 
 proof fn contents_resolve<F: Key + Copy + Owned, V: Copy + Owned, R: Copy + Owned>(
+  additions: Additions<F, V>,
   contents: Map<F, Stored<V>>,
   before: Session<F, V, R>,
-  drafts: [Draft<F>],
-  cells: [Cell<F, V>],
   answers: [Stored<V>?],
   at: Int,
 ) {
-  require all_resolve(cells, drafts, before), are_values(answers), 0 <= at < drafts.size
-  require are_contents(contents, drafts[at].fields, cells, answers)
+  spec drafts = additions.drafts
+
+  require all_resolve(additions.cells, drafts, before), are_values(answers), 0 <= at < drafts.size
+  require are_contents(contents, drafts[at].fields, additions.cells, answers)
+
   claim every _, content in contents {
     every reference in content.references() { is_known(reference, before, drafts, at) }
   }
@@ -192,35 +204,37 @@ proof fn contents_resolve<F: Key + Copy + Owned, V: Copy + Owned, R: Copy + Owne
 
 // A draft that a field points to becomes a record that a later one points to.
 proof fn no_spare_is_stored<F: Key + Copy + Owned, V: Copy + Owned, R: Copy + Owned>(
-  ledger: Ledger<F, V>,
+  additions: Additions<F, V>,
   before: Session<F, V, R>,
-  drafts: [Draft<F>],
-  cells: [Cell<F, V>],
   answers: [Stored<V>?],
   entries: [Entry<F, V, R>],
 ) {
   spec start = before.entries.size
 
-  require ledger.became(entries, before, drafts, cells, answers), all_point_back(entries)
+  require additions.became(entries, before, answers), all_point_back(entries)
 
-  claim every at, draft in drafts {
-    if is_held(draft.reference, ledger.tables, cells) { is_associated(entries, start + at) }
+  claim every at, draft in additions.drafts {
+    if is_held(draft.reference, additions.ledger.tables, additions.cells) {
+      is_associated(entries, start + at)
+    }
   } by {
-    held_is_associated(ledger, before, drafts, cells, answers, entries, at)
+    held_is_associated(additions, before, answers, entries, at)
   }
 }
 
 proof fn held_is_associated<F: Key + Copy + Owned, V: Copy + Owned, R: Copy + Owned>(
-  ledger: Ledger<F, V>,
+  additions: Additions<F, V>,
   before: Session<F, V, R>,
-  drafts: [Draft<F>],
-  cells: [Cell<F, V>],
   answers: [Stored<V>?],
   entries: [Entry<F, V, R>],
   at: Int,
 ) {
-  require ledger.became(entries, before, drafts, cells, answers), all_point_back(entries)
-  require 0 <= at < drafts.size, is_held(drafts[at].reference, ledger.tables, cells)
+  spec ledger = additions.ledger
+  spec drafts = additions.drafts
+
+  require additions.became(entries, before, answers), all_point_back(entries)
+  require 0 <= at < drafts.size, is_held(drafts[at].reference, ledger.tables, additions.cells)
+
   claim is_associated(entries, before.entries.size + at)
 
   spec reference = drafts[at].reference
@@ -228,12 +242,12 @@ proof fn held_is_associated<F: Key + Copy + Owned, V: Copy + Owned, R: Copy + Ow
     and entries[reference.index].reference == reference
   prove every id, table in ledger.tables {
     if any _, held in table.cells {
-      cells.get(held) is some(cell) and cell.references().has(reference)
+      additions.cells.get(held) is some(cell) and cell.references().has(reference)
     } {
       is_associated(entries, reference.index)
     }
   } by {
-    entry_matches(ledger, before, drafts, cells, answers, entries, id)
+    entry_matches(additions, before, answers, entries, id)
     spec owner = ledger.start + (ledger.positions.get(id) else 0)
     prove holds_reference(entries[owner].contents, reference)
     prove reference.index < owner
@@ -241,61 +255,58 @@ proof fn held_is_associated<F: Key + Copy + Owned, V: Copy + Owned, R: Copy + Ow
 }
 
 // Whether a session is another one, after a plan was carried out.
-spec fn Ledger.led_to<F, V, R: Copy + Owned>(
+spec fn Additions.led_to<F, V, R: Copy + Owned>(
   self,
   after: Session<F, V, R>,
   before: Session<F, V, R>,
-  drafts: [Draft<F>],
-  cells: [Cell<F, V>],
   answers: [Stored<V>?],
 ) -> Bool {
-  @became(after.entries, before, drafts, cells, answers)
-    and identical(after.origins, @origins)
+  @became(after.entries, before, answers)
+    and identical(after.origins, @ledger.origins)
     and identical(after.factories, before.factories)
     and identical(after.shared_requests, before.shared_requests)
 }
 
 // A draft that follows its rules becomes a record that does.
 proof fn rules_are_kept<F: Key + Copy + Owned, V: Copy + Owned, R: Copy + Owned>(
-  ledger: Ledger<F, V>,
+  additions: Additions<F, V>,
   before: Session<F, V, R>,
-  drafts: [Draft<F>],
-  cells: [Cell<F, V>],
   answers: [Stored<V>?],
   after: Session<F, V, R>,
 ) {
   spec start = before.entries.size
 
-  require ledger.led_to(after, before, drafts, cells, answers)
+  require additions.led_to(after, before, answers)
 
   claim every position in start..after.entries.size { after.follows_rules(position, start) } by {
-    record_keeps_rules(ledger, before, drafts, cells, answers, after, position - start)
+    record_keeps_rules(additions, before, answers, after, position - start)
   }
 }
 
 proof fn record_keeps_rules<F: Key + Copy + Owned, V: Copy + Owned, R: Copy + Owned>(
-  ledger: Ledger<F, V>,
+  additions: Additions<F, V>,
   before: Session<F, V, R>,
-  drafts: [Draft<F>],
-  cells: [Cell<F, V>],
   answers: [Stored<V>?],
   after: Session<F, V, R>,
   at: Int,
 ) {
-  require ledger.led_to(after, before, drafts, cells, answers), 0 <= at < drafts.size
+  spec ledger = additions.ledger
+
+  require additions.led_to(after, before, answers), 0 <= at < additions.drafts.size
+
   claim after.follows_rules(before.entries.size + at, before.entries.size)
 
-  spec id = drafts[at].id
+  spec id = additions.drafts[at].id
   spec start = before.entries.size
-  draft_is_listed(ledger, before, drafts, cells, at)
-  entry_matches(ledger, before, drafts, cells, answers, after.entries, id)
+  draft_is_listed(additions, before, at)
+  entry_matches(additions, before, answers, after.entries, id)
   prove ledger.positions.get(id) == some(at)
   spec birth = ledger.births[id]
   spec entry = after.entries[start + at]
   spec offered = offered_by(ledger.births, birth.parent)
   prove birth.has_right_rules(offered, before)
   if birth.parent is some(parent) {
-    entry_matches(ledger, before, drafts, cells, answers, after.entries, parent)
+    entry_matches(additions, before, answers, after.entries, parent)
   }
 
   prove if entry.parent is some(parent) {
@@ -315,7 +326,7 @@ proof fn record_keeps_rules<F: Key + Copy + Owned, V: Copy + Owned, R: Copy + Ow
   prove every field, winner in birth.winners {
     after.is_followed(winner.rule, field, start + at, start)
   } by {
-    field_keeps_rule(ledger, before, drafts, cells, answers, after, id, at, field, winner.rule)
+    field_keeps_rule(additions, before, answers, after, id, at, field, winner.rule)
   }
 
   prove every field: F {
@@ -339,10 +350,8 @@ proof fn same_offer<F: Key + Copy + Owned, V: Copy + Owned>(
 }
 
 proof fn field_keeps_rule<F: Key + Copy + Owned, V: Copy + Owned, R: Copy + Owned>(
-  ledger: Ledger<F, V>,
+  additions: Additions<F, V>,
   before: Session<F, V, R>,
-  drafts: [Draft<F>],
-  cells: [Cell<F, V>],
   answers: [Stored<V>?],
   after: Session<F, V, R>,
   id: Int,
@@ -350,12 +359,16 @@ proof fn field_keeps_rule<F: Key + Copy + Owned, V: Copy + Owned, R: Copy + Owne
   field: F,
   rule: Rule<F, V>,
 ) {
-  require ledger.led_to(after, before, drafts, cells, answers), 0 <= id < ledger.births.size
+  spec ledger = additions.ledger
+  spec cells = additions.cells
+
+  require additions.led_to(after, before, answers), 0 <= id < ledger.births.size
   require ledger.positions.get(id) == some(at),
     identical(rule_in(ledger.births[id].winners, field), some(rule))
+
   claim after.is_followed(rule, field, before.entries.size + at, before.entries.size)
 
-  entry_matches(ledger, before, drafts, cells, answers, after.entries, id)
+  entry_matches(additions, before, answers, after.entries, id)
   spec start = before.entries.size
   spec cell = ledger.cell_of(id, field) else 0
   prove ledger.is_planned(rule, id, cell, cells)
@@ -365,26 +378,24 @@ proof fn field_keeps_rule<F: Key + Copy + Owned, V: Copy + Owned, R: Copy + Owne
     after.entries[start + at].contents.get(field),
     known_content(cell, cells, answers),
   )
-  links_are_kept(ledger, before, drafts, cells, answers, after, id, at)
+  links_are_kept(additions, before, answers, after, id, at)
   if rule is :inherit(_, _) and ledger.births[id].parent is some(parent) {
-    entry_matches(ledger, before, drafts, cells, answers, after.entries, parent)
+    entry_matches(additions, before, answers, after.entries, parent)
   }
 }
 
 proof fn links_are_kept<F: Key + Copy + Owned, V: Copy + Owned, R: Copy + Owned>(
-  ledger: Ledger<F, V>,
+  additions: Additions<F, V>,
   before: Session<F, V, R>,
-  drafts: [Draft<F>],
-  cells: [Cell<F, V>],
   answers: [Stored<V>?],
   after: Session<F, V, R>,
   id: Int,
   at: Int,
 ) {
-  require ledger.led_to(after, before, drafts, cells, answers), ledger.positions.get(id) == some(at)
+  require additions.led_to(after, before, answers), additions.ledger.positions.get(id) == some(at)
   claim every link: Link<F, V> {
     every reference: Ref {
-      if ledger.leads_to(link, reference, id) {
+      if additions.ledger.leads_to(link, reference, id) {
         after.leads_to(link, reference, before.entries.size + at, before.entries.size)
       }
     }
