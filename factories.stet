@@ -179,15 +179,17 @@ pub fn Session.build<F, V, R, E>(
 ) -> Built<R> fails Refusal<F> | E uses Random {
   claim if fails { identical(self, old self) }
 
-  // A value or an existing record that you set is what you get.
-  claim if succeeds {
-    request.overrides_are_met(@entries[result.reference.index].contents)
-  }
-
   // An override of any kind wins, even inside an association's request. After it come the traits,
   // and then the defaults. An inherited field holds what the finished parent does.
   claim if succeeds {
     @fulfills(request, result) and @follows_rules_from(old @size())
+  }
+
+  // A value or an existing record that you set is what you get. This follows from the claim above,
+  // but doesn't use `rule_for`, `in_effect` or `is_followed`. So it stops being proved if a slip in
+  // one of those lets an override be lost.
+  claim if succeeds {
+    request.overrides_are_met(@entries[result.reference.index].contents)
   }
 
   // A child never disagrees with its parent. This doesn't use `in_effect`, so it also checks that.
@@ -250,7 +252,8 @@ pub fn Session.build_batch<F, V, R, E>(
   // There's one result for each request, in order.
   claim if succeeds { @fulfills_all(requests, result, old @size()) }
 
-  // The rest is what `build` claims.
+  // The rest are `build`'s claims about the records that it adds. Unlike those, they say nothing of
+  // `associated`, or of which refusal an unknown trait gets.
   claim @continues(old self)
   claim if succeeds { @follows_rules_from(old @size()) }
   claim if succeeds {
@@ -296,7 +299,9 @@ pub fn build_all<F: Key + Copy + Owned, V: Copy + Owned, R: Copy + Owned, E>(
   // There's one result for each request, in order.
   claim if succeeds { result.session.fulfills_all(requests, result.built, start) }
 
-  // The rest is what `build` claims.
+  // The rest are like `build_batch`'s, with two left out. `agrees_with_parent` follows from
+  // `follows_rules_from`. There's no `counts_on_from`, so it's only tested that this follows a
+  // counter's setting.
   claim if succeeds { result.session.continues(old session) }
   claim if succeeds { result.session.follows_rules_from(start) }
   claim if succeeds {

@@ -402,6 +402,7 @@ proof fn links_are_kept<F: Key + Copy + Owned, V: Copy + Owned, R: Copy + Owned>
   }
 }
 
+// `build` claims this too, as a check on the terms of `follows_rules`.
 proof fn overrides_follow<F: Key + Copy + Owned, V: Copy + Owned, R: Copy + Owned>(
   session: Session<F, V, R>,
   request: Request<F, V>,
