@@ -1,11 +1,30 @@
 # factories
-Factories for test data. A test names the few fields that it cares about, and a factory fills in the rest from defaults, traits, counters, derived fields, associations and inherited fields.
+This is a Stet package that builds test data. A test names the few fields that it cares about, and a factory fills in the rest, along with any other records that this one needs. It could supply a billing system's tests with invoices, or fill a game world with characters.
 
-Add the package with `stet add PATH/TO/THIS/FOLDER test/factories`, and write `may use Random` below its entry in package.stet. You bring a type for field names, one for values and one for records, and two functions:
+You work with four things:
+- A **factory** describes one kind of record. It has a default **rule** for each field, such as a fixed value, a counter's next number, a formula over other fields, or an association with another record. It may also have **traits**, which are named bundles of rules.
+- A **catalog** lists your factories. It also names any **shared records**, which are built once and then reused.
+- A **request** asks a factory for one record. It can name traits, and can **override** the rule of any of the factory's fields.
+- A **session** builds requests from a catalog. It holds the records that it has built, its counters and its shared records.
+
+You bring a type for field names, one for values and one for records. You also pass each build two functions: `derive` computes the values of counters and formulas, and `assemble` makes your record from its final fields.
+
+## Build your first record
+Create a project, add this package to it, and let the package use random numbers, which it needs for its references. That last line has to go below the package's entry in package.stet. Write this folder's full path in place of `$FACTORIES`.
+
+```sh
+stet new castle tool empty
+cd castle
+stet add $FACTORIES test/factories
+echo "  may use Random" >> package.stet
+```
+
+Replace src/main.stet with this program. It asks for a veteran guard whose level is 7.
 
 ```stet
 import test/factories { Catalog, Factory, Fields, Question, Request, Session, Trait }
 
+// Your field names and your record. The values here are Ints.
 type Field = id | level | health | leader
 data Hero { id: Int, health: Int, leader_id: Int? }
 
@@ -47,7 +66,7 @@ fn assemble(_factory: Str, fields: Fields<Field, Int, Hero>) -> Hero {
   }
 }
 
-test "a guard's health follows the level that the test sets" {
+fn main() {
   var session = Session<Field, Int, Hero>.new("castle", catalog())
   guard = session.build(
     Request { factory: "hero", traits: ["veteran", "guard"], overrides: [(:level, :value(7))] },
@@ -55,12 +74,45 @@ test "a guard's health follows the level that the test sets" {
     assemble,
   )
 
-  expect guard.record == Hero { id: 1, health: 70, leader_id: 900 }
-  expect guard.associated == [Hero { id: 900, health: 10, leader_id: none }]
+  for hero in [guard.record] + guard.associated {
+    leader = if hero.leader_id is some(id) { "follows hero {id}" } else { "has no leader" }
+    Console.print("Hero {hero.id} has {hero.health} health, and {leader}.")
+  }
 }
 ```
 
-For several kinds of values and records, use variants, as the invoices in demo/main.stet do.
+Then run `stet run`, which prints this:
+
+```text
+Hero 1 has 70 health, and follows hero 900.
+Hero 900 has 10 health, and has no leader.
+```
+
+The override beat the veteran's level of 20, and the guard's health followed it. The queen was built because the guard needed her.
+
+A test calls `build` in the same way. The later examples are tests, and to run one, save it in this project as src/example.tests and run `stet test`. For several kinds of values and records, use variants, as the invoices in demo/main.stet do.
+
+## The promises at a glance
+A promise that's proved holds for every catalog and request. One that's only tested has held for the cases that we tried. [What's proved](#whats-proved) has the exact words, and [Where the proofs stop](#where-the-proofs-stop) has their limits. For example, they don't cover a `derive` or an `assemble` that has effects.
+
+| Promise | How we know |
+|-|-|
+| An override beats every trait, default and formula. | **Proved** |
+| Overriding an association builds no spare record. | **Proved** |
+| A formula sees final values, in whatever order they were declared. | **Proved** |
+| An inherited field holds what the finished parent does. | **Proved** |
+| Every association points to an earlier record of the session. | **Proved** |
+| A shared record is built at most once in a session. | **Proved** |
+| A counter never gives the same number twice in a session. | **Proved** |
+| A build or a batch that fails leaves your session as it was. | **Proved** |
+| An unknown trait is refused. | **Proved** |
+| A dangling reference in an association is refused. | Checked on every build |
+| A cycle or a missing dependency is refused. | Only tested |
+| A sound request is built. | Only tested |
+| A counter starts at 1 or at your number, and counts up by one. | Only tested |
+| A reference never finds another session's record. | Only tested |
+| Reading a session or its fields gives what was stored. | Only tested |
+| Long chains fit on the stack, and large sessions stay fast. | Only tested |
 
 ## Rules
 Defaults, traits and overrides are all lists of a field and a rule. Overrides beat traits, a later trait in the request beats an earlier one, and traits beat defaults. A rule that loses is never run, so it draws no number and builds no record. You can override any field that a default or a trait sets, or that a formula depends on, even one in a fallback.
@@ -129,7 +181,7 @@ test "lines follow their invoice" {
 - **So a fallback can hide a mistake.** If the field is misspelled, or a record in between lacks it, the child gets the fallback without a word, and a euro order may get dollar lines. Leave the fallback out, by writing `none`, to get a `nothing_to_inherit` refusal instead.
 - **The parent's field is settled once,** however many children inherit it. If it hasn't had its turn when a child needs it, it's settled then, after its dependencies in the order listed.
 - **A child can't inherit something that waits for it,** such as the list that holds it, or a total over that list. That's refused as a cycle, which an override can break.
-- **A chain of 50,000 links fits in a built program,** even if it hands a field down, directly or through one formula at each link, wherever that's declared. Beyond that, the stack may be the limit, and the program stops with "The recursion is too deep".
+- **A chain of 50,000 links fits in a built program,** even if it hands a field down, directly or through one formula at each link, wherever that's declared. Only the stack limits a chain. If a longer one fills it, the program stops with "The recursion is too deep".
 
 ## Setting a counter
 `set_counter` chooses the number that a counter gives next, and it counts up by one from there:
@@ -214,12 +266,12 @@ A reference works in the session that built its record, and in the copies, forks
 Only the references in associations are checked. One inside a value of your own, whether it's in a `:value` or returned by `derive`, is stored even if it's another session's.
 
 ## What's proved
-Of every session, including a fork:
+These hold of every session, including a fork:
 - Every reference that an association stores points to an earlier record of the session.
 - A counter never gives the same number twice, however it was set. Two records can still have the same id, if you override one with a number that the counter also gives, or one inherits it.
 - A shared record is built at most once, and is in the session.
 
-Of every record that `build`, `build_batch` or `build_all` adds, including those built for associations:
+These hold of every record that `build`, `build_batch` or `build_all` adds, including those built for associations:
 - **An override of any kind wins.** Each field follows its last override, or else the last trait asked for that sets it, or else its default, and there are no other fields.
   - A value or an existing record is stored as you gave it.
   - A fresh link points to a record that this call built from that link's request, and a shared link to the session's record of that name. A list has one reference for each link, in order.
@@ -229,7 +281,7 @@ Of every record that `build`, `build_batch` or `build_all` adds, including those
 - **A derived field sees final values.** `derive` is given just the declared dependencies, as the finished record holds them. The record is what `assemble` makes of all its final fields.
 - **Its factory and traits exist,** so an unknown trait is refused in any request that a winning rule builds. If it's in the request that you pass to `build`, for a factory that exists, the refusal is `unknown_trait`.
 
-Of the calls:
+These hold of the calls:
 - `Session.new` gives an empty session with just your catalog's factories and shared requests.
 - A `build` or a `build_batch` that fails leaves the session exactly as it was, even if it's your function that fails.
 - `build`, `build_batch` and `build_all` never change an earlier record. They return one new record for each request, in order, and `build` lists the others that it added in `associated`.
@@ -240,7 +292,7 @@ Of the calls:
 
 ### Where the proofs stop
 - They don't say which number a counter gives next. It's only tested that it starts at 1 or at your number, counts up by one, and isn't moved by builds that don't use it. So is that `build_all` follows a setting at all.
-- Here, they're checked for Int and for the types and functions of the demo and the test programs. Your project proves those that it needs again for your own, as the next section says.
+- Here, they're checked for Int and for the types and functions of the demo and the programs in test/programs/. Your project proves those that it needs again for your own, as the next section says.
 - They cover a `derive` and an `assemble` that have no effects, such as using `Random`. One that has is only tested. So is that a child still matches its parent when `derive` answers differently each time.
 - They say that a stored reference matches one of the session's records. That no other record matches it rests on its random stamp, and is only tested.
 - They don't say that a build succeeds, ends, or never panics.
@@ -265,21 +317,24 @@ fn add_hero(edit session: Session<Field, Int, Hero>) -> Int {
 - **The first proof takes about half a minute,** because the package's proofs are searched again for your types. That they're found is only tested, for several shapes of type and of function. If one is "not proved yet" for yours, try `stet prove --thorough`.
 
 ## What's only tested
-Random catalogs, requests, batches, forks and settings are compared with a slow, plain model. That and the examples cover:
-- that a sound request is built, and that an unsound one is refused for the right reason
-- that a cycle or a missing dependency is refused. For derived fields, this is proved only of the helper that orders them
-- that an endless association or a cycle of inheriting is refused, and that a chain that ends is built
-- that `derive` is asked just once for a field, however many children inherit it
-- that a missing dependency can be supplied by an override
-- that two fresh links never get the same record
-- which number a counter gives next, in a build or a batch
-- the order in which numbers are drawn, associations built and inherited fields settled
-- that a reference never finds another session's record, whether that's a copy, a fork, a batch's or a new one of the same name
-- that `build` and `build_batch` refuse before they call your functions, and never run a rule that lost or an unused fallback
-- the `associated` records in a batch's results
-- that a list of 100,000 inheriting lines is built, and a chain of 50,000 associations fits on the stack, whether or not they inherit
-- that a counter can be set before each of 500,000 builds
-- that `build_batch` stays fast for 100,000 batches, and that 10,000 children share the memory of a list that they inherit
+Random catalogs, requests, batches, forks and settings are compared with a slow, plain model. That comparison and the other tests check these promises, which aren't proved:
+- A sound request is built, and an unsound one is refused for the right reason.
+- A cycle or a missing dependency is refused. For derived fields, this is proved only of the helper that orders them.
+- An endless association or a cycle of inheriting is refused, and a chain that ends is built.
+- `derive` is asked just once for a field, however many children inherit it.
+- A missing dependency can be supplied by an override.
+- Two fresh links never get the same record.
+- A counter gives the right number next, in a build or a batch.
+- Numbers are drawn, associations built and inherited fields settled in the order that NOTES.md gives.
+- A reference never finds another session's record, whether that's a copy, a fork, a batch's or a new one of the same name.
+- `build` and `build_batch` refuse before they call your functions, and never run a rule that lost or an unused fallback.
+- A batch's results have the right `associated` records.
+- A list of 100,000 inheriting lines is built, and a chain of 50,000 associations fits on the stack, whether or not they inherit.
+- A counter can be set before each of 500,000 builds.
+- `build_batch` stays fast for 100,000 batches, and 10,000 children share the memory of a list that they inherit.
 
 ## What's checked at run time
 Each `:existing` reference that a build follows is checked against the session, and refused if it isn't one of its own. Each number that's drawn is checked against those that its counter gave before it was set. Lookups inside the package keep their guards, and panic if a bug of its own makes one miss.
+
+## Changing the package
+AGENTS.md says where the code, the proofs and each kind of test are, and how to run them. NOTES.md has the rules that must always hold, and the finer ones that this page leaves out.
