@@ -53,7 +53,8 @@ fn Trail.enter_association<F, V: Copy + Owned>(edit self, outline: Outline<F, V>
   @enter(Visit { hop, offered: if @has_fallen_back { outline.winners.keys() } else { [] } })
 }
 
-fn Trail.enter_shared(edit self, name: Str) fails Refusal<F> {
+// This and `move_to` are inline because each link of a chain otherwise takes a tenth more stack.
+inline fn Trail.enter_shared(edit self, name: Str) fails Refusal<F> {
   @enter(Visit { hop: :by_sharing(name) })
 }
 
@@ -72,7 +73,7 @@ fn Trail.bookmark(self) -> Bookmark<F> { Bookmark { depth: @depth(), visits: pro
 
 // Moves up or down to a depth on the way to a bookmark. What a parent builds isn't below the child
 // that waits for it, so it may use the hop that led to that child.
-fn Trail.move_to(edit self, depth: Size, edit bookmark: Bookmark<F>) {
+inline fn Trail.move_to(edit self, depth: Size, edit bookmark: Bookmark<F>) {
   proved require @leads_to(bookmark)
   claim @leads_to(bookmark) and @depth() == depth
   claim identical(bookmark, Bookmark { ..old bookmark, aside: bookmark.aside })
