@@ -100,6 +100,8 @@ fn Plan.inherited_cell<F, V, R: Copy + Owned>(
 
   parent = @outlines[outline_at].inherits_from()
   cell = @outlines[parent].settled_cell(sought)
+
+  // The claim is proved without this here, but only by a long search in a user's project.
   proof cell_exists(@ledger, @outlines[parent].id, sought, cell, @cells)
   cell
 }

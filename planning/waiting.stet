@@ -75,7 +75,6 @@ fn Plan.settle<F, V, R: Copy + Owned>(
     invariant @is_ready(session) and @grows_from(old self) and @adds_no_spare(old self, [])
     invariant @waits_for(outline_at, field, (old self).waiting)
     invariant @is_at(outline_at) and @trail.leads_to(bookmark)
-    invariant identical(bookmark.visits, (old self).trail.visits)
 
     if @next_need(session) is some((owner, needed)) {
       _ = @wait_for(session, owner, needed)

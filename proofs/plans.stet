@@ -293,7 +293,6 @@ proof fn one_more_field<F: Key + Copy + Owned, V: Copy + Owned, R: Copy + Owned>
   claim after.extends(ledger) and after.is_sound(session, drafts, cells)
 
   prove not ledger.tables[id].steps.has(field)
-  prove after.extends(ledger)
 
   // The fields that were settled keep their rules, and the new one has its own. As one search, this
   // reaches the limit for some users' types.

@@ -238,8 +238,6 @@ proof fn held_is_associated<F: Key + Copy + Owned, V: Copy + Owned, R: Copy + Ow
   claim is_associated(entries, before.entries.size + at)
 
   spec reference = drafts[at].reference
-  prove reference.index == before.entries.size + at
-    and entries[reference.index].reference == reference
   prove every id, table in ledger.tables {
     if any _, held in table.cells {
       additions.cells.get(held) is some(cell) and cell.references().has(reference)
