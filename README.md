@@ -292,7 +292,7 @@ These hold of the calls:
 
 ### Where the proofs stop
 - They don't say which number a counter gives next. It's only tested that it starts at 1 or at your number, counts up by one, and isn't moved by builds that don't use it. So is that `build_all` follows a setting at all.
-- Here, they're checked for Int and for the types and functions of the demo and the programs in test/programs/. Your project proves those that it needs again for your own, as the next section says.
+- Here, they're checked for Int and for the types and functions of the demo and the programs in fixtures/programs/. Your project proves those that it needs again for your own, as the next section says.
 - They cover a `derive` and an `assemble` that have no effects, such as using `Random`. One that has is only tested. So is that a child still matches its parent when `derive` answers differently each time.
 - They say that a stored reference matches one of the session's records. That no other record matches it rests on its random stamp, and is only tested.
 - They don't say that a build succeeds, ends, or never panics.

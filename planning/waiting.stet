@@ -42,7 +42,7 @@ inline fn Plan.settle_all<F, V, R: Copy + Owned>(
 
     spec before = self
 
-    // allow(may-not-terminate): overrides nest finitely, `enter` allows each visit only once, and a field is settled once.
+    // allow(may-not-terminate): overrides nest finitely, the trail allows each visit only once, and a field is settled once.
     settled.push((field, @settle(session, outline_at, field)))
     proof steps_add_up(old self, before, self, [], [], [])
   }

@@ -2,5 +2,5 @@
 # Hands a field down the longest chains, with their fields declared in every order. Run it from the
 # package's top.
 set -e
-stet build test/programs/stack_for_inheriting_chains.stet -o tmp/every_chain
+stet build fixtures/programs/stack_for_inheriting_chains.stet -o tmp/every_chain
 tmp/every_chain every

@@ -1,7 +1,7 @@
 #!/bin/sh
 # Measures the memory of an optimized build in which many children inherit a long list.
 set -e
-stet build test/programs/inherited_lists.stet -o tmp/inherited_lists
+stet build fixtures/programs/inherited_lists.stet -o tmp/inherited_lists
 python3 - <<'END'
 import resource, subprocess, sys
 

@@ -1,5 +1,5 @@
 #!/bin/sh
 # Hands a field down the longest chains of associations, in an optimized build.
 set -e
-stet build test/programs/stack_for_inheriting_chains.stet -o tmp/stack_for_inheriting_chains
+stet build fixtures/programs/stack_for_inheriting_chains.stet -o tmp/stack_for_inheriting_chains
 tmp/stack_for_inheriting_chains

@@ -1,6 +1,6 @@
 # Moves to a new project that has only what `stet add` gives it, which leaves out proofs/found/.
 package=$PWD
-programs=$package/test/user
+programs=$package/fixtures/user
 scratch=$(mktemp -d)
 trap 'rm -rf "$scratch"' EXIT
 stet new "$scratch/user" tool empty
